@@ -1,0 +1,24 @@
+# Notes
+
+## Open questions about the spec
+- **What is a till's minimum?** SPEC.md only passes in recent use. Here it's the most of a
+  denomination that the till gave as change on any one recent day. So a float has no fixed value in
+  rand, and one freak day raises the minimum for as long as the caller passes that day in.
+- **What is "extra"?** Here it's anything above a till's minimum, even if the till held it already.
+- **How much stays in the safe?** Here it's one more busy day's change for all the tills, since an
+  order can't arrive before they open. A shop whose change takes days to come would want more.
+- **What is one transfer, and how few is "few"?** Here it's one denomination going from one place
+  to another. Rule 6 bounds their number, which isn't always the least possible.
+- **Who pays for the change order?** Here the bank charges the shop's account, so no notes are held
+  back from the deposit to pay for it.
+
+## Rules that must always hold
+1. Every note and coin that we counted ends up in exactly one till, the safe or the deposit.
+2. The coins that we deposit come in full bags.
+3. No till has more than its minimum of a denomination while another is below its own.
+4. No till opens short of something that's lying in the safe or going to the bank.
+5. If we follow the moving instructions, in any order, the cash is always there to take, and every
+   place ends up with what the plan says.
+6. No note or coin is moved twice, and a denomination takes fewer moves than there are places whose
+   count of it changes.
+7. We order enough change, in full bags, and never order what we're depositing.

@@ -1,0 +1,1 @@
+// Divides a shop's counted cash into tomorrow's till floats, the safe and a bank deposit.
