@@ -1,0 +1,36 @@
+// South Africa's notes and coins, and amounts of them.
+
+// The coins and notes that are in circulation. Each is also an index into a Cash's `pieces`.
+pub table Denomination | cents: Int | is_coin: Bool | label: Str {
+  c10                  | 10         | true          | "10c"
+  c20                  | 20         | true          | "20c"
+  c50                  | 50         | true          | "50c"
+  r1                   | 100        | true          | "R1"
+  r2                   | 200        | true          | "R2"
+  r5                   | 500        | true          | "R5"
+  r10                  | 1_000      | false         | "R10"
+  r20                  | 2_000      | false         | "R20"
+  r50                  | 5_000      | false         | "R50"
+  r100                 | 10_000     | false         | "R100"
+  r200                 | 20_000     | false         | "R200"
+}
+
+export const denomination_count = 11
+
+// A number of pieces, meaning notes or coins, for each denomination.
+pub data Cash { pieces: [Int; denomination_count] }
+
+pub fn Cash.count(self, denomination: Denomination) -> Int { @pieces[Int(denomination)] }
+
+// Returns what the cash is worth in cents, or none if that doesn't fit in 64 bits.
+export fn value_in_cents(cash: Cash) -> Int? {
+  var total: i128 = 0
+  for denomination in Denomination.all {
+    total += i128(cash.count(denomination)) * denomination.cents
+  }
+
+  Int.of(total)
+}
+
+// Returns the name that people use for a denomination, such as "50c" or "R20".
+export fn label(denomination: Denomination) -> Str { denomination.label }
