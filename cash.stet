@@ -17,6 +17,13 @@ pub table Denomination | cents: Int | is_coin: Bool | label: Str {
 
 export const denomination_count = 11
 
+// The largest number that a caller can pass for a count, a day's use or a bag size. Together with
+// max_tills, it keeps every total within 64 bits.
+export const max_count = 1_000_000_000
+export const max_tills = 1_000_000_000
+
+pub type Count = Int where 0 <= it <= max_count
+
 // A number of pieces, meaning notes or coins, for each denomination.
 pub data Cash { pieces: [Int; denomination_count] }
 

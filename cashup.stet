@@ -3,3 +3,4 @@
 must not panic
 
 import ./cash
+import ./floats
