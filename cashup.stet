@@ -4,3 +4,4 @@ must not panic
 
 import ./cash
 import ./floats
+import ./bank
