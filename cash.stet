@@ -41,3 +41,11 @@ export fn value_in_cents(cash: Cash) -> Int? {
 
 // Returns the name that people use for a denomination, such as "50c" or "R20".
 export fn label(denomination: Denomination) -> Str { denomination.label }
+
+pub fn Cash.filled_by(count_of: pure fn(Denomination) -> Int) -> Cash {
+  claim every denomination: Denomination { result.count(denomination) == count_of(denomination) }
+
+  var cash = Cash { pieces: [0; denomination_count] }
+  for denomination in Denomination.all { cash.pieces[Int(denomination)] = count_of(denomination) }
+  cash
+}

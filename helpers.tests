@@ -1,0 +1,11 @@
+import ./cash { Cash, Denomination }
+
+// Returns cash that has the given counts, and none of anything else.
+pub fn cash_of(counts: [(Denomination, Int)]) -> Cash {
+  Cash.filled_by(wanted => counts.sum(((each, count)) => if each == wanted { count } else { 0 }))
+}
+
+pub const no_cash = Cash { pieces: [0; 11] }
+
+// Coins come in bags of 20 to 100, and notes in bundles of 100.
+pub const usual_bags = Cash { pieces: [100, 100, 100, 50, 50, 20, 100, 100, 100, 100, 100] }

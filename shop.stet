@@ -1,0 +1,96 @@
+// What the caller passes in, and the checks on it.
+
+must not panic
+
+import ./cash { Cash, Count, Denomination, max_count }
+
+pub data Till {
+  // What's in the drawer at closing time.
+  counted: Cash,
+
+  // The pieces that the till gave as change on each recent day, in any order. For a new till, pass
+  // the days of one like it. For a till that will be closed, pass one day of zeros.
+  recent_days: [Cash],
+}
+
+pub data Shop {
+  tills: [Till],
+
+  // What's in the safe at closing time.
+  safe: Cash,
+
+  // The pieces in one of the bank's bags of coins or bundles of notes. Use 1 for a note that the
+  // bank supplies loose.
+  bag_sizes: Cash,
+}
+
+// Where a bad number is. Tills and days are indexes into what the caller passed, so they start
+// at 0.
+pub data CountAt { till: Size, denomination: Denomination }
+pub data UseAt { till: Size, day: Size, denomination: Denomination }
+
+// Why no plan was made. A count or a day's use has to be from 0 to max_count, and a bag size
+// from 1.
+pub type Problem =
+  | bad_till_count(CountAt)
+  | bad_use(UseAt)
+  | no_recent_days(Size)
+  | bad_safe_count(Denomination)
+  | bad_bag_size(Denomination)
+
+pub spec fn is_within(cash: Cash, least: Int) -> Bool {
+  every denomination: Denomination { least <= cash.count(denomination) <= max_count }
+}
+
+pub spec fn Till.is_valid(self) -> Bool {
+  is_within(@counted, 0)
+    and @recent_days.size > 0
+    and every day in @recent_days { is_within(day, 0) }
+}
+
+pub spec fn Shop.is_valid(self) -> Bool {
+  is_within(@safe, 0) and is_within(@bag_sizes, 1) and every till in @tills { till.is_valid() }
+}
+
+// Fails with the shop's first problem, if it has one.
+pub fn Shop.validate(self) fails Problem {
+  claim succeeds == @is_valid()
+
+  for index, till in @tills { till.validate(index) }
+  if first_outside(@safe, 0) is some(denomination) { fail :bad_safe_count(denomination) }
+  if first_outside(@bag_sizes, 1) is some(denomination) { fail :bad_bag_size(denomination) }
+}
+
+fn Till.validate(self, till: Size) fails Problem {
+  claim succeeds == @is_valid()
+
+  if first_outside(@counted, 0) is some(denomination) {
+    fail :bad_till_count(CountAt { till, denomination })
+  }
+
+  // With nothing to go by, the till would be emptied and open with no change.
+  if @recent_days.is_empty() { fail :no_recent_days(till) }
+
+  for day, used in @recent_days {
+    if first_outside(used, 0) is some(denomination) {
+      fail :bad_use(UseAt { till, day, denomination })
+    }
+  }
+}
+
+fn first_outside(cash: Cash, least: Int) -> Denomination? {
+  claim (result is none) == is_within(cash, least)
+
+  Denomination.all.first_where(denomination => not least <= cash.count(denomination) <= max_count)
+}
+
+// A till's minimum is enough to get through its busiest recent day again.
+pub fn Till.minimum(self, denomination: Denomination) -> Int {
+  claim every day in @recent_days { result >= day.count(denomination) }
+  claim result == 0 or any day in @recent_days { result == day.count(denomination) }
+  claim result >= 0
+
+  var most = 0
+  for day in @recent_days { most = max(most, day.count(denomination)) }
+  most
+}

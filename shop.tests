@@ -1,0 +1,48 @@
+import ./helpers { cash_of, no_cash, usual_bags }
+
+const quiet_day = [no_cash]
+
+fn validate_with(till: Till, safe: Cash = no_cash, bag_sizes: Cash = usual_bags) {
+  Shop {
+    tills: [Till { counted: no_cash, recent_days: quiet_day }, till],
+    safe,
+    bag_sizes,
+  }.validate()
+}
+
+test "a number that's out of range is refused, with where it is" {
+  bad = cash_of([(:r5, each(-1, max_count + 1, Int.min_value(), Int.max_value()))])
+  quiet = Till { counted: no_cash, recent_days: quiet_day }
+
+  expect validate_with(Till { ..quiet, counted: bad }) fails :bad_till_count(CountAt {
+    till: 1,
+    denomination: :r5,
+  })
+
+  expect validate_with(Till { ..quiet, recent_days: [no_cash, no_cash, bad] }) fails :bad_use(
+    UseAt { till: 1, day: 2, denomination: :r5 }
+  )
+  expect validate_with(quiet, safe: bad) fails :bad_safe_count(:r5)
+}
+
+test "a bag has to hold something" {
+  var bag_sizes = usual_bags
+  bag_sizes.pieces[Int(Denomination.r20)] = each(0, -1, max_count + 1)
+  quiet = Till { counted: no_cash, recent_days: quiet_day }
+  expect validate_with(quiet, no_cash, bag_sizes) fails :bad_bag_size(:r20)
+}
+
+test "a till with no recent days is refused" {
+  expect validate_with(Till { counted: no_cash, recent_days: [] }) fails :no_recent_days(1)
+}
+
+test "the largest numbers are accepted" {
+  most = Cash { pieces: [max_count; 11] }
+  expect validate_with(Till { counted: most, recent_days: [most] }, most, most) succeeds
+}
+
+test "each denomination's minimum comes from its own busiest day" {
+  days = [cash_of([(:r1, 4), (:r2, 9)]), cash_of([(:r1, 7), (:r2, 1)]), cash_of([(:r1, 5)])]
+  till = Till { counted: no_cash, recent_days: days }
+  expect (till.minimum(:r1), till.minimum(:r2), till.minimum(:r200)) == (7, 9, 0)
+}
