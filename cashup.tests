@@ -1,0 +1,47 @@
+import ./helpers { cash_of, no_cash, usual_bags }
+import ./shop { Till }
+
+// Two tills on an evening with plenty of large notes and 10c coins, and too few R5 coins.
+fn evening_plan() -> Plan {
+  front_days = [cash_of([(:c10, 20), (:r5, 40), (:r20, 6)]), cash_of([(:c10, 30), (:r20, 10)])]
+  back_days = [cash_of([(:c10, 10), (:r5, 20), (:r20, 5)])]
+  tills = [
+    Till {
+      counted: cash_of([(:c10, 45), (:r5, 2), (:r20, 3), (:r200, 31)]),
+      recent_days: front_days,
+    },
+    Till {
+      counted: cash_of([(:c10, 4), (:r5, 25), (:r20, 17), (:r200, 12)]),
+      recent_days: back_days,
+    },
+  ]
+  plan(Shop { tills, safe: cash_of([(:c10, 250), (:r5, 3), (:r20, 15)]), bag_sizes: usual_bags })
+}
+
+test "an evening's cash is divided" {
+  made = evening_plan()
+  expect made.floats[0].minimum == cash_of([(:c10, 30), (:r5, 40), (:r20, 10)])
+  expect made.floats[0].cash == cash_of([(:c10, 45), (:r5, 20), (:r20, 10)])
+  expect made.floats[1].cash == cash_of([(:c10, 10), (:r5, 10), (:r20, 10)])
+  expect made.safe == cash_of([(:c10, 44), (:r20, 15)])
+  expect made.deposit == cash_of([(:c10, 200), (:r200, 43)])
+  expect made.order == cash_of([(:r5, 100)])
+}
+
+test "with no tills, all but the loose coins goes to the bank" {
+  made = plan(Shop { tills: [], safe: cash_of([(:r5, 47), (:r10, 47)]), bag_sizes: usual_bags })
+  expect made.deposit == cash_of([(:r5, 40), (:r10, 47)])
+  expect made.safe == cash_of([(:r5, 7)]) and made.order == no_cash
+}
+
+test "a shop with no cash orders two busy days of change" {
+  days = [cash_of([(:r1, 60), (:r10, 20)])]
+  tills = [Till { counted: no_cash, recent_days: days }]
+  made = plan(Shop { tills, safe: no_cash, bag_sizes: usual_bags })
+  expect made.floats[0].cash == no_cash
+  expect made.order == cash_of([(:r1, 150), (:r10, 100)])
+}
+
+test "a shop with a bad number gets no plan" {
+  expect plan(Shop { tills: [], safe: no_cash, bag_sizes: no_cash }) fails :bad_bag_size(:c10)
+}

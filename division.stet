@@ -1,0 +1,60 @@
+// Divides one denomination among the tills, the safe and the deposit. Each denomination is decided
+// by itself, since one never stands in for another.
+
+must not panic
+
+import ./bank
+import ./cash { Denomination, max_tills }
+import ./floats { Drawer }
+import ./shop { Shop }
+
+pub data Division { minimums: List<Int>, floats: List<Int>, safe: Int, deposit: Int, order: Int }
+
+pub spec fn Division.is_right_for(self, shop: Shop, d: Denomination) -> Bool {
+  total = shop.safe.count(d) + shop.tills.sum(till => till.counted.count(d))
+  needed = @minimums.sum()
+  bag_size = shop.bag_sizes.count(d)
+
+  @minimums.size == shop.tills.size
+    and @floats.size == shop.tills.size
+    and (every i, till in shop.tills { @minimums[i] == till.minimum(d) })
+    and (every float in @floats { float >= 0 })
+    and @safe >= 0
+    and @deposit >= 0
+    and @order >= 0
+    and bag_size > 0
+    and @floats.sum() + @safe + @deposit == total
+    and (not d.is_coin or @deposit % bag_size == 0)
+    and (total < needed or every i, float in @floats { float >= @minimums[i] })
+    and (total >= needed or every i, float in @floats { float <= @minimums[i] })
+    and (total >= needed or @safe + @deposit == 0)
+    and @order % bag_size == 0
+    and total - @deposit + @order >= 2 * needed
+    and (@order == 0 or (@deposit == 0 and total + @order - bag_size < 2 * needed))
+}
+
+pub fn divide(shop: Shop, d: Denomination) -> Division {
+  require shop.tills.size <= max_tills
+  proved require shop.is_valid()
+
+  claim result.is_right_for(shop, d)
+
+  count = shop.tills.size
+  minimums = List.filled_by(count, i => shop.tills[i].minimum(d))
+  drawers = List.filled_by(count, i => Drawer {
+    counted: shop.tills[i].counted.count(d),
+    minimum: minimums[i],
+  })
+
+  total = shop.safe.count(d) + drawers.sum(drawer => drawer.counted)
+  needed = drawers.sum(drawer => drawer.minimum)
+  bag_size = shop.bag_sizes.count(d)
+  prove needed == minimums.sum()
+  prove drawers.sum(drawer => drawer.counted) == shop.tills.sum(till => till.counted.count(d))
+
+  made_up = floats.make_up(drawers, shop.safe.count(d))
+  left_over = total - made_up.sum()
+  deposit = bank.deposit(left_over, needed, bag_size, d.is_coin)
+  order = bank.order(total, needed, bag_size)
+  Division { minimums, floats: made_up, safe: left_over - deposit, deposit, order }
+}
