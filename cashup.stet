@@ -1,12 +1,13 @@
 // Divides a shop's counted cash into tomorrow's till floats, the safe and a bank deposit, and says
 // what change to order. It keeps nothing between calls.
 
-part rules
+part rules, proofs/lemmas
 
 must not panic
 
 import ./cash { Cash, Denomination, denomination_count, max_tills }
 import ./division { Division }
+import ./moves { Changes, Move, Place }
 import ./shop { Problem, Shop }
 
 // A till's starting cash. Where `cash` is below `minimum`, the shop doesn't have enough.
@@ -24,6 +25,10 @@ pub data Plan {
 
   // What to ask the bank for, in pieces and not bags. None of it is counted in the floats or safe.
   order: Cash,
+
+  // How to get from the counts to the floats, the safe and the deposit. Moves between the same two
+  // places are listed together, but any order works.
+  moves: List<Move>,
 }
 
 // Makes tomorrow's plan from tonight's counts.
@@ -39,6 +44,8 @@ export fn plan(shop: Shop) -> Plan fails Problem {
   shop.validate()
 
   divisions = List.filled_by(denomination_count, i => division.divide(shop, Denomination.all[i]))
+  all_moves = gather_moves(divisions)
+  spec unsorted = all_moves
   made = Plan {
     floats: List.filled_by(shop.tills.size, till => Float {
       cash: Cash.filled_by(d => divisions[Int(d)].floats[till]),
@@ -47,11 +54,39 @@ export fn plan(shop: Shop) -> Plan fails Problem {
     safe: Cash.filled_by(d => divisions[Int(d)].safe),
     deposit: Cash.filled_by(d => divisions[Int(d)].deposit),
     order: Cash.filled_by(d => divisions[Int(d)].order),
+    moves: moves.in_working_order(all_moves),
   }
 
   prove every d: Denomination { keeps_the_rules(shop, made, d) } by {
-    rules_follow(shop, made, d, divisions[Int(d)])
+    permutation_filter(made.moves, unsorted, move => move.denomination == d)
+    amounts_follow(shop, made, d, divisions[Int(d)])
+    moves_follow(shop, made, d, divisions[Int(d)])
   }
 
   made
+}
+
+fn gather_moves(divisions: [Division]) -> List<Move> {
+  proved require divisions.size == denomination_count
+  proved require every i, divided in divisions {
+    every move in divided.moves { move.denomination == Denomination.all[i] }
+  }
+
+  claim every d: Denomination { moves_of(result, d) == divisions[Int(d)].moves }
+
+  var all = List<Move>()
+  for at, divided in divisions {
+    invariant every d: Denomination { Int(d) >= at or moves_of(all, d) == divisions[Int(d)].moves }
+    invariant every d: Denomination { Int(d) < at or moves_of(all, d).size == 0 }
+
+    spec before = all
+    all.extend(divided.moves)
+    prove every d: Denomination {
+      moves_of(all, d) == if Int(d) == at { divided.moves } else { moves_of(before, d) }
+    } by {
+      one_more_denomination(before, divided.moves, Denomination.all[at], d)
+    }
+  }
+
+  all
 }

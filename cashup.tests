@@ -28,6 +28,20 @@ test "an evening's cash is divided" {
   expect made.order == cash_of([(:r5, 100)])
 }
 
+test "an evening's moves are listed a drawer at a time" {
+  lines = evening_plan().moves
+    .map(move => "{move.count} {move.denomination.label}: {move.from} to {move.to}")
+  expect lines == [
+    "31 R200: till(0) to deposit",
+    "15 R5: till(1) to till(0)",
+    "7 R20: till(1) to till(0)",
+    "12 R200: till(1) to deposit",
+    "3 R5: safe to till(0)",
+    "6 10c: safe to till(1)",
+    "200 10c: safe to deposit",
+  ]
+}
+
 test "with no tills, all but the loose coins goes to the bank" {
   made = plan(Shop { tills: [], safe: cash_of([(:r5, 47), (:r10, 47)]), bag_sizes: usual_bags })
   expect made.deposit == cash_of([(:r5, 40), (:r10, 47)])

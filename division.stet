@@ -6,9 +6,18 @@ must not panic
 import ./bank
 import ./cash { Denomination, max_tills }
 import ./floats { Drawer }
+import ./moves { Changes, Move }
 import ./shop { Shop }
 
-pub data Division { minimums: List<Int>, floats: List<Int>, safe: Int, deposit: Int, order: Int }
+pub data Division {
+  minimums: List<Int>,
+  floats: List<Int>,
+  safe: Int,
+  deposit: Int,
+  order: Int,
+  changes: Changes,
+  moves: List<Move>,
+}
 
 pub spec fn Division.is_right_for(self, shop: Shop, d: Denomination) -> Bool {
   total = shop.safe.count(d) + shop.tills.sum(till => till.counted.count(d))
@@ -31,6 +40,17 @@ pub spec fn Division.is_right_for(self, shop: Shop, d: Denomination) -> Bool {
     and @order % bag_size == 0
     and total - @deposit + @order >= 2 * needed
     and (@order == 0 or (@deposit == 0 and total + @order - bag_size < 2 * needed))
+    and (every move in @moves { move.denomination == d })
+}
+
+// The moves take each place from what was counted there to what it should have.
+pub spec fn Division.is_reached(self, shop: Shop, d: Denomination) -> Bool {
+  @changes.tills.size == shop.tills.size
+    and @floats.size == shop.tills.size
+    and (every i, till in shop.tills { @changes.tills[i] == @floats[i] - till.counted.count(d) })
+    and @changes.safe == @safe - shop.safe.count(d)
+    and @changes.deposit == @deposit
+    and @changes.are_made_by(@moves)
 }
 
 pub fn divide(shop: Shop, d: Denomination) -> Division {
@@ -38,6 +58,7 @@ pub fn divide(shop: Shop, d: Denomination) -> Division {
   proved require shop.is_valid()
 
   claim result.is_right_for(shop, d)
+  claim result.is_reached(shop, d)
 
   count = shop.tills.size
   minimums = List.filled_by(count, i => shop.tills[i].minimum(d))
@@ -56,5 +77,13 @@ pub fn divide(shop: Shop, d: Denomination) -> Division {
   left_over = total - made_up.sum()
   deposit = bank.deposit(left_over, needed, bag_size, d.is_coin)
   order = bank.order(total, needed, bag_size)
-  Division { minimums, floats: made_up, safe: left_over - deposit, deposit, order }
+  safe = left_over - deposit
+
+  changes = Changes {
+    tills: List.filled_by(count, i => made_up[i] - drawers[i].counted),
+    safe: safe - shop.safe.count(d),
+    deposit,
+  }
+
+  Division { minimums, floats: made_up, safe, deposit, order, changes, moves: changes.moves(d) }
 }

@@ -9,6 +9,9 @@ spec fn keeps_the_rules(shop: Shop, plan: Plan, d: Denomination) -> Bool {
     and deposits_full_bags(shop, plan, d)
     and is_fair(plan, d)
     and serves_tills_first(plan, d)
+    and moves_reach_the_plan(shop, plan, d)
+    and never_overdraws(shop, plan, d)
+    and moves_are_few(shop, plan, d)
     and orders_enough(shop, plan, d)
 }
 
@@ -52,6 +55,65 @@ spec fn serves_tills_first(plan: Plan, d: Denomination) -> Bool {
   not has_short_till(plan, d) or (plan.safe.count(d) == 0 and plan.deposit.count(d) == 0)
 }
 
+spec fn moves_of(all: [Move], d: Denomination) -> List<Move> {
+  all.filter(move => move.denomination == d)
+}
+
+spec fn sent(list: [Move], place: Place) -> Int {
+  list.sum(move => if move.from == place { move.count } else { 0 })
+}
+
+spec fn received(list: [Move], place: Place) -> Int {
+  list.sum(move => if move.to == place { move.count } else { 0 })
+}
+
+spec fn counted_at(shop: Shop, place: Place, d: Denomination) -> Int {
+  match place {
+    :till(i) => if i < shop.tills.size { shop.tills[i].counted.count(d) } else { 0 }
+    :safe => shop.safe.count(d)
+    :deposit => 0
+  }
+}
+
+spec fn planned_at(plan: Plan, place: Place, d: Denomination) -> Int {
+  match place {
+    :till(i) => if i < plan.floats.size { plan.floats[i].cash.count(d) } else { 0 }
+    :safe => plan.safe.count(d)
+    :deposit => plan.deposit.count(d)
+  }
+}
+
+// Rule 5.
+spec fn moves_reach_the_plan(shop: Shop, plan: Plan, d: Denomination) -> Bool {
+  list = moves_of(plan.moves, d)
+  every place: Place {
+    counted_at(shop, place, d) - sent(list, place) + received(list, place)
+      == planned_at(plan, place, d)
+  }
+}
+
+// Rule 5. All that leaves a place was counted there, so no move has to wait for another.
+spec fn never_overdraws(shop: Shop, plan: Plan, d: Denomination) -> Bool {
+  list = moves_of(plan.moves, d)
+  (every move in list { move.count > 0 })
+    and every place: Place { sent(list, place) <= counted_at(shop, place, d) }
+}
+
+spec fn tills_changing(shop: Shop, plan: Plan, d: Denomination) -> Int {
+  range_list(0, shop.tills.size)
+    .count(i => plan.floats[i].cash.count(d) != shop.tills[i].counted.count(d))
+}
+
+// Rule 6. No place both gives and receives, so nothing is moved twice.
+spec fn moves_are_few(shop: Shop, plan: Plan, d: Denomination) -> Bool {
+  list = moves_of(plan.moves, d)
+  changing = tills_changing(shop, plan, d)
+    + (if plan.safe.count(d) != shop.safe.count(d) { 1 } else { 0 })
+    + (if plan.deposit.count(d) != 0 { 1 } else { 0 })
+  (every place: Place { sent(list, place) == 0 or received(list, place) == 0 })
+    and (list.size == 0 or list.size < changing)
+}
+
 // Rule 7. Once the order arrives, the shop has change for two busy days.
 spec fn orders_enough(shop: Shop, plan: Plan, d: Denomination) -> Bool {
   order = plan.order.count(d)
@@ -62,20 +124,4 @@ spec fn orders_enough(shop: Shop, plan: Plan, d: Denomination) -> Bool {
     and kept + order >= two_days
     and (order == 0 or plan.deposit.count(d) == 0)
     and (order == 0 or kept + order - shop.bag_sizes.count(d) < two_days)
-}
-
-// A plan that's copied from a denomination's division keeps the rules for that denomination.
-proof fn rules_follow(shop: Shop, plan: Plan, d: Denomination, divided: Division) {
-  require shop.is_valid(), divided.is_right_for(shop, d), plan.floats.size == shop.tills.size
-  require every i, float in plan.floats {
-    float.cash.count(d) == divided.floats[i] and float.minimum.count(d) == divided.minimums[i]
-  }
-
-  require plan.safe.count(d) == divided.safe and plan.deposit.count(d) == divided.deposit
-  require plan.order.count(d) == divided.order
-
-  claim keeps_the_rules(shop, plan, d)
-
-  prove plan.floats.sum(float => float.cash.count(d)) == divided.floats.sum()
-  prove plan.floats.sum(float => float.minimum.count(d)) == divided.minimums.sum()
 }

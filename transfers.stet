@@ -27,7 +27,7 @@ pub spec fn count_changing(changes: [Int]) -> Int { changes.count(change => chan
 
 // Returns transfers that make the given change to each place's count.
 pub fn find(changes: [Int]) -> List<Transfer> {
-  require every change in changes { change > Int.min_value() }
+  proved require every change in changes { change > Int.min_value() }
   proved require changes.sum() == 0
 
   claim every place, change in changes { gain(result, place) == change }
@@ -59,7 +59,7 @@ pub fn find(changes: [Int]) -> List<Transfer> {
 
 // Pairs each place that has some to give with one that lacks just that many, where there is one.
 fn exact_pairs(changes: [Int]) -> List<(Size, Size)> {
-  require every change in changes { change > Int.min_value() }
+  proved require every change in changes { change > Int.min_value() }
   claim every pair in result { pair.0 < changes.size and pair.1 < changes.size }
 
   places = List.filled_by(changes.size, place => place)

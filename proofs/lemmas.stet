@@ -1,0 +1,83 @@
+// Shows that a plan that's put together from each denomination's division keeps the rules.
+
+part of cashup
+
+spec fn Plan.has_amounts_of(self, divided: Division, d: Denomination) -> Bool {
+  @floats.size == divided.floats.size
+    and @floats.size == divided.minimums.size
+    and (every i, float in @floats { float.cash.count(d) == divided.floats[i] })
+    and (every i, float in @floats { float.minimum.count(d) == divided.minimums[i] })
+    and @safe.count(d) == divided.safe
+    and @deposit.count(d) == divided.deposit
+    and @order.count(d) == divided.order
+}
+
+proof fn amounts_follow(shop: Shop, plan: Plan, d: Denomination, divided: Division) {
+  require shop.is_valid(), divided.is_right_for(shop, d), plan.has_amounts_of(divided, d)
+
+  claim has_minimums(shop, plan, d)
+  claim accounts_for_all(shop, plan, d)
+  claim deposits_full_bags(shop, plan, d)
+  claim is_fair(plan, d)
+  claim serves_tills_first(plan, d)
+  claim orders_enough(shop, plan, d)
+
+  prove plan.floats.sum(float => float.cash.count(d)) == divided.floats.sum()
+  prove plan.floats.sum(float => float.minimum.count(d)) == divided.minimums.sum()
+}
+
+proof fn moves_follow(shop: Shop, plan: Plan, d: Denomination, divided: Division) {
+  require shop.is_valid(), divided.is_reached(shop, d), plan.has_amounts_of(divided, d)
+  require accounts_for_all(shop, plan, d), is_permutation(moves_of(plan.moves, d), divided.moves)
+
+  claim moves_reach_the_plan(shop, plan, d)
+  claim never_overdraws(shop, plan, d)
+  claim moves_are_few(shop, plan, d)
+
+  spec list = moves_of(plan.moves, d)
+  spec changes = divided.changes
+  reordering_is_harmless(changes, divided.moves, list)
+
+  prove every place: Place {
+    received(list, place) == max(changes.at(place), 0)
+      and sent(list, place) == max(-changes.at(place), 0)
+  } by {
+    only_gives_or_takes(changes, list, place)
+  }
+
+  prove every place: Place {
+    changes.at(place) == planned_at(plan, place, d) - counted_at(shop, place, d)
+  }
+
+  prove every place: Place {
+    planned_at(plan, place, d) >= 0 and counted_at(shop, place, d) >= 0
+  }
+
+  prove tills_changing(shop, plan, d) == changes.tills.count(change => change != 0)
+}
+
+proof fn reordering_is_harmless(changes: Changes, list: [Move], reordered: [Move]) {
+  require changes.are_made_by(list), is_permutation(reordered, list)
+  claim changes.are_made_by(reordered)
+}
+
+proof fn only_gives_or_takes(changes: Changes, list: [Move], place: Place) {
+  require changes.are_made_by(list)
+  claim received(list, place) == max(changes.at(place), 0)
+  claim sent(list, place) == max(-changes.at(place), 0)
+
+  prove moves.gain(list, place) == received(list, place) - sent(list, place)
+  prove changes.at(place) < 0 or sent(list, place) == 0
+  prove changes.at(place) > 0 or received(list, place) == 0
+}
+
+proof fn one_more_denomination(
+  before: [Move],
+  added: [Move],
+  owner: Denomination,
+  d: Denomination,
+) {
+  require every move in added { move.denomination == owner }
+  claim moves_of(before + added, d)
+    == if d == owner { moves_of(before, d) + added } else { moves_of(before, d) }
+}
