@@ -35,6 +35,7 @@ pub data Plan {
 export fn plan(shop: Shop) -> Plan fails Problem {
   require shop.tills.size <= max_tills
 
+  claim terminates
   claim succeeds == shop.is_valid()
   claim if succeeds { result.floats.size == shop.tills.size }
   claim if succeeds {

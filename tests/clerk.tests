@@ -1,0 +1,118 @@
+// Plays a clerk who carries out plans for generated shops, and then checks each drawer.
+
+import random
+import /cash { Cash }
+import /cashup { Plan }
+import /moves { Place }
+import /shop { Shop, Till }
+
+const first_note = 6
+
+// A shop's numbers, in a form that owns its recent days. The last drawer is the safe.
+data Evening { drawers: List<Cash>, days: List<List<Cash>>, bag_sizes: Cash }
+
+fn Evening.plan(self) -> Plan {
+  tills = List.filled_by(@days.size, i => Till { counted: @drawers[i], recent_days: @days[i] })
+  cashup.plan(Shop { tills, safe: @drawers[@days.size], bag_sizes: @bag_sizes })
+}
+
+fn random_cash(edit rng: random.Rng, least: Int, most: Int) -> Cash {
+  var cash = Cash { pieces: [least; 11] }
+  for edit count in cash.pieces { count += rng.below(most - least + 1) }
+  cash
+}
+
+// A small scale makes ties and zeros common, and the largest reaches the limit on a count.
+fn random_evening(seed: u32) -> Evening {
+  var rng = random.new(seed)
+  scale = [1, 4, 300, 1_000_000_000][rng.below(4)]
+  till_count = rng.below(9)
+
+  var evening = Evening { drawers: [], days: [], bag_sizes: random_cash(edit rng, 1, scale) }
+  for _ in 0..=till_count { evening.drawers.push(random_cash(edit rng, 0, scale)) }
+  for _ in 0..till_count {
+    var days = List<Cash>()
+    busiest = scale / (1 + rng.below(4))
+    for _ in 0..=rng.below(3) { days.push(random_cash(edit rng, 0, busiest)) }
+    evening.days.push(days)
+  }
+
+  evening
+}
+
+// Returns the tills, the safe and the deposit after the moves, which are made in a shuffled order.
+fn carry_out(evening: Evening, plan: Plan, seed: u32) -> List<Cash> {
+  var drawers = evening.drawers + [Cash { pieces: [0; 11] }]
+  var shuffled = copy plan.moves, rng = random.new(seed)
+  rng.shuffle(edit shuffled)
+
+  for move in shuffled {
+    from = index_of(move.from, evening.days.size)
+    to = index_of(move.to, evening.days.size)
+    d = Int(move.denomination)
+    if not 0 < move.count <= drawers[from].pieces[d] { panic("the cash isn't there to take") }
+    drawers[from].pieces[d] -= move.count
+    drawers[to].pieces[d] += move.count
+  }
+
+  drawers
+}
+
+fn index_of(place: Place, till_count: Int) -> Int {
+  match place {
+    :till(index) => index
+    :safe => till_count
+    :deposit => till_count + 1
+  }
+}
+
+test "following the moves in any order gives the plan's amounts" (seed: u32) {
+  evening = random_evening(seed)
+  plan = evening.plan()
+  expect carry_out(evening, plan, seed)
+    == plan.floats.map(float => float.cash) + [plan.safe, plan.deposit]
+}
+
+test "the amounts are the ones that README.md describes" (seed: u32) {
+  evening = random_evening(seed)
+  plan = evening.plan()
+
+  for d in 0..11 {
+    minimums =
+      evening.days.map(days => days.map(day => day.pieces[d]).max() else panic("it has a day"))
+    floats = plan.floats.map(float => float.cash.pieces[d])
+    (needed, total) = (minimums.sum(), evening.drawers.sum(cash => cash.pieces[d]))
+    bag = evening.bag_sizes.pieces[d]
+
+    for i, minimum in minimums {
+      expect plan.floats[i].minimum.pieces[d] == minimum
+      if total >= needed {
+        expect minimum <= floats[i] <= 2 * minimum
+      } else {
+        expect i128(minimum) * total / needed <= floats[i] <= minimum
+      }
+
+      // While the safe still has some, no drawer within its band is touched.
+      counted = evening.drawers[i].pieces[d]
+      if plan.safe.pieces[d] > 0 and minimum <= counted <= 2 * minimum {
+        expect floats[i] == counted
+      }
+    }
+
+    surplus = max(total - floats.sum() - needed, 0)
+    expect plan.deposit.pieces[d] == if d < first_note { surplus - surplus % bag } else { surplus }
+    expect plan.order.pieces[d] == (max(2 * needed - total, 0) + bag - 1) / bag * bag
+  }
+}
+
+test "counting again after the moves finds nothing more to do" (seed: u32) {
+  evening = random_evening(seed)
+  plan = evening.plan()
+  drawers = plan.floats.map(float => float.cash) + [plan.safe]
+
+  // At the largest scale, a drawer can end up with more than a caller may pass in.
+  if drawers.any(drawer => drawer.pieces.any(count => count > cash.max_count)) { return }
+
+  again = Evening { ..evening, drawers }.plan()
+  expect again.moves.is_empty() and again.order == plan.order
+}
