@@ -38,6 +38,20 @@ pub type Problem =
   | bad_safe_count(Denomination)
   | bad_bag_size(Denomination)
 
+// Returns a line to show the clerk. It numbers the tills and the days from 1.
+export fn describe(problem: Problem) -> Text {
+  allowed = "has to be from 0 to {max_count}"
+  match problem {
+    :bad_till_count(at) => "till {at.till + 1}'s count of {at.denomination.label} {allowed}"
+    :bad_use(at) =>
+      "till {at.till + 1}'s use of {at.denomination.label} on day {at.day + 1} {allowed}"
+    :no_recent_days(till) => "till {till + 1} has no recent days to base its float on"
+    :bad_safe_count(denomination) => "the safe's count of {denomination.label} {allowed}"
+    :bad_bag_size(denomination) =>
+      "the bag size for {denomination.label} has to be from 1 to {max_count}"
+  }
+}
+
 pub spec fn is_within(cash: Cash, least: Int) -> Bool {
   every denomination: Denomination { least <= cash.count(denomination) <= max_count }
 }

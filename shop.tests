@@ -46,3 +46,11 @@ test "each denomination's minimum comes from its own busiest day" {
   till = Till { counted: no_cash, recent_days: days }
   expect (till.minimum(:r1), till.minimum(:r2), till.minimum(:r200)) == (7, 9, 0)
 }
+
+test describe {
+  :bad_till_count(CountAt { till: 0, denomination: :r5 }) => "till 1's count of R5 has to be from 0 to 1000000000"
+  :bad_use(UseAt { till: 1, day: 2, denomination: :c20 }) => "till 2's use of 20c on day 3 has to be from 0 to 1000000000"
+  :no_recent_days(3)                                      => "till 4 has no recent days to base its float on"
+  :bad_safe_count(:r200)                                  => "the safe's count of R200 has to be from 0 to 1000000000"
+  :bad_bag_size(:r1)                                      => "the bag size for R1 has to be from 1 to 1000000000"
+}
