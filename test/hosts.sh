@@ -12,3 +12,6 @@ compile() {
 compile cash_office
 dist/cash_office > dist/cash_office.printed
 diff hosts/c/cash_office.expected dist/cash_office.printed
+
+compile tests
+dist/tests

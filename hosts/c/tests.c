@@ -1,0 +1,140 @@
+// Tests the built library from C. An argument sets the number of tills in the large shop.
+#include <stdio.h>
+#include <stdlib.h>
+#include <string.h>
+#include "cashup.h"
+
+#define EXPECT(condition) \
+  do { \
+    if (!(condition)) { \
+      fprintf(stderr, "%s:%d: FAILED: %s\n", __FILE__, __LINE__, #condition); \
+      exit(EXIT_FAILURE); \
+    } \
+  } while (0)
+
+enum { DAYS = 7 };
+
+static const cashup_Cash bag_sizes = {{{100, 100, 100, 100, 50, 20, 100, 100, 100, 100, 100}}};
+
+static void *zeroed(size_t count, size_t size) {
+  void *memory = calloc(count, size);
+  EXPECT(memory != NULL);
+  return memory;
+}
+
+// The sequence is fixed, so that a failure repeats.
+static cashup_Cash random_cash(int64_t most) {
+  static uint64_t state = 1;
+  cashup_Cash cash;
+  for (int d = 0; d < cashup_denomination_count; d++) {
+    state = state * 6364136223846793005u + 1442695040888963407u;
+    cash.pieces.data[d] = (int64_t)(state >> 24) % (most + 1);
+  }
+  return cash;
+}
+
+// The tills come first, and then the safe and the deposit.
+static size_t index_of(cashup_Place place, size_t till_count) {
+  if (place.kind != cashup_Place_till) return till_count + (place.kind == cashup_Place_deposit);
+  EXPECT((size_t)place.till < till_count);
+  return (size_t)place.till;
+}
+
+static void expect_moves_reach_plan(const cashup_Shop *shop, const cashup_Plan *plan) {
+  size_t count = shop->tills.size;
+  cashup_Cash *places = zeroed(count + 2, sizeof *places);
+  for (size_t i = 0; i < count; i++) places[i] = shop->tills.data[i].counted;
+  places[count] = shop->safe;
+
+  for (size_t i = 0; i < plan->moves.size; i++) {
+    cashup_Move move = plan->moves.data[i];
+    int64_t *source = &places[index_of(move.from, count)].pieces.data[move.denomination];
+    EXPECT(0 < move.count && move.count <= *source);
+    *source -= move.count;
+    places[index_of(move.to, count)].pieces.data[move.denomination] += move.count;
+  }
+
+  EXPECT(plan->floats.size == count);
+  for (size_t i = 0; i < count; i++) {
+    EXPECT(memcmp(&places[i], &plan->floats.data[i].cash, sizeof *places) == 0);
+  }
+  EXPECT(memcmp(&places[count], &plan->safe, sizeof *places) == 0);
+  EXPECT(memcmp(&places[count + 1], &plan->deposit, sizeof *places) == 0);
+  free(places);
+}
+
+static void expect_fair_and_bagged(const cashup_Plan *plan) {
+  for (int d = 0; d < cashup_denomination_count; d++) {
+    bool is_any_short = false, has_any_extra = false;
+    for (size_t i = 0; i < plan->floats.size; i++) {
+      const cashup_Float *till = &plan->floats.data[i];
+      is_any_short |= till->cash.pieces.data[d] < till->minimum.pieces.data[d];
+      has_any_extra |= till->cash.pieces.data[d] > till->minimum.pieces.data[d];
+    }
+    EXPECT(!(is_any_short && has_any_extra));
+
+    bool is_coin = d <= cashup_Denomination_r5;
+    EXPECT(!is_coin || plan->deposit.pieces.data[d] % bag_sizes.pieces.data[d] == 0);
+  }
+}
+
+static void test_random_shop(size_t till_count, int64_t most_counted, int64_t most_used) {
+  cashup_Till *tills = zeroed(till_count, sizeof *tills);
+  cashup_Cash *days = zeroed(till_count * DAYS, sizeof *days);
+  for (size_t i = 0; i < till_count * DAYS; i++) days[i] = random_cash(most_used);
+  for (size_t i = 0; i < till_count; i++) {
+    tills[i] = (cashup_Till){.counted = random_cash(most_counted), .recent_days = {&days[i * DAYS], DAYS}};
+  }
+
+  cashup_Shop shop = {.tills = {tills, till_count}, .safe = random_cash(most_counted), .bag_sizes = bag_sizes};
+  cashup_PlanOrProblem made = cashup_plan(&shop);
+  EXPECT(made.kind == cashup_PlanOrProblem_ok);
+  expect_moves_reach_plan(&shop, &made.ok);
+  expect_fair_and_bagged(&made.ok);
+
+  cashup_drop_Plan(&made.ok);
+  free(days);
+  free(tills);
+}
+
+static void test_no_tills(void) {
+  cashup_Shop shop = {.tills = {NULL, 0}, .bag_sizes = bag_sizes};
+  shop.safe.pieces.data[cashup_Denomination_r5] = 47;
+
+  cashup_PlanOrProblem made = cashup_plan(&shop);
+  EXPECT(made.kind == cashup_PlanOrProblem_ok);
+  EXPECT(made.ok.deposit.pieces.data[cashup_Denomination_r5] == 40);
+  EXPECT(cashup_value_in_cents(&made.ok.safe).value == 3500);
+  cashup_drop_Plan(&made.ok);
+}
+
+static void test_refusals(void) {
+  cashup_Cash day = {0};
+  cashup_Till tills[2] = {{.recent_days = {&day, 1}}, {.recent_days = {NULL, 0}}};
+  cashup_Shop shop = {.tills = {tills, 2}, .bag_sizes = bag_sizes};
+
+  cashup_PlanOrProblem made = cashup_plan(&shop);
+  EXPECT(made.kind == cashup_PlanOrProblem_failed);
+  EXPECT(made.failed.kind == cashup_Problem_no_recent_days && made.failed.no_recent_days == 1);
+
+  tills[0].counted.pieces.data[cashup_Denomination_r20] = -1;
+  made = cashup_plan(&shop);
+  EXPECT(made.kind == cashup_PlanOrProblem_failed && made.failed.kind == cashup_Problem_bad_till_count);
+
+  const char *expected = "till 1's count of R20 has to be from 0 to 1000000000";
+  cashup_Text reason = cashup_describe(&made.failed);
+  EXPECT(reason.size == strlen(expected) && memcmp(reason.data, expected, reason.size) == 0);
+  cashup_drop_Text(&reason);
+}
+
+int main(int argc, char **argv) {
+  test_no_tills();
+  test_refusals();
+  for (int i = 0; i < 2000; i++) test_random_shop(1 + i % 30, 200, 1 + i % 170);
+
+  // The largest counts, first with plenty of everything and then with a shortage.
+  size_t till_count = argc > 1 ? strtoul(argv[1], NULL, 10) : 50000;
+  test_random_shop(till_count, cashup_max_count, cashup_max_count / 3);
+  test_random_shop(till_count, cashup_max_count, cashup_max_count);
+  return EXIT_SUCCESS;
+}
