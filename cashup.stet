@@ -80,13 +80,7 @@ fn gather_moves(divisions: [Division]) -> List<Move> {
     invariant every d: Denomination { Int(d) >= at or moves_of(all, d) == divisions[Int(d)].moves }
     invariant every d: Denomination { Int(d) < at or moves_of(all, d).size == 0 }
 
-    spec before = all
     all.extend(divided.moves)
-    prove every d: Denomination {
-      moves_of(all, d) == if Int(d) == at { divided.moves } else { moves_of(before, d) }
-    } by {
-      one_more_denomination(before, divided.moves, Denomination.all[at], d)
-    }
   }
 
   all

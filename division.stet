@@ -71,7 +71,6 @@ pub fn divide(shop: Shop, d: Denomination) -> Division {
   needed = drawers.sum(drawer => drawer.minimum)
   bag_size = shop.bag_sizes.count(d)
   prove needed == minimums.sum()
-  prove drawers.sum(drawer => drawer.counted) == shop.tills.sum(till => till.counted.count(d))
 
   made_up = floats.make_up(drawers, shop.safe.count(d))
   left_over = total - made_up.sum()

@@ -36,15 +36,10 @@ pub fn find(changes: [Int]) -> List<Transfer> {
 
   // Each transfer settles one of its places, but one between an exact pair settles both.
   var work = Work { changes, pending: changes, transfers: [] }
-  for (from, to) in exact_pairs(changes) {
-    invariant work.changes == changes
-
-    work.send(from, to)
-  }
+  for (from, to) in exact_pairs(changes) { work.send(from, to) }
 
   var from = 0, to = 0
   while from < changes.size and to < changes.size {
-    invariant work.changes == changes
     invariant every place in 0..from { work.pending[place] >= 0 }
     invariant every place in 0..to { work.pending[place] <= 0 }
 

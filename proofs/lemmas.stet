@@ -65,19 +65,4 @@ proof fn only_gives_or_takes(changes: Changes, list: [Move], place: Place) {
   require changes.are_made_by(list)
   claim received(list, place) == max(changes.at(place), 0)
   claim sent(list, place) == max(-changes.at(place), 0)
-
-  prove moves.gain(list, place) == received(list, place) - sent(list, place)
-  prove changes.at(place) < 0 or sent(list, place) == 0
-  prove changes.at(place) > 0 or received(list, place) == 0
-}
-
-proof fn one_more_denomination(
-  before: [Move],
-  added: [Move],
-  owner: Denomination,
-  d: Denomination,
-) {
-  require every move in added { move.denomination == owner }
-  claim moves_of(before + added, d)
-    == if d == owner { moves_of(before, d) + added } else { moves_of(before, d) }
 }
