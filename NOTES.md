@@ -5,7 +5,7 @@
   denomination that the till gave as change on any one recent day. So a float has no fixed value in
   rand, and one freak day raises the minimum for as long as the caller passes that day in.
 - **What is "extra"?** Here it's anything above a till's minimum, even if the till held it already.
-- **How much stays in the safe?** Here it's one more busy day's change for all the tills, since an
+- **How much stays in the safe?** Here it's up to one more busy day's change for the tills, since an
   order can't arrive before they open. A shop whose change takes days to come would want more.
 - **What is one transfer, and how few is "few"?** Here it's one denomination going from one place
   to another. Rule 6 bounds their number, which isn't always the least possible.
@@ -22,3 +22,13 @@
 6. No note or coin is moved twice, and a denomination takes fewer moves than there are places whose
    count of it changes.
 7. We order enough change, in full bags, and never order what we're depositing.
+
+## Other rules
+- There are no 1c, 2c or 5c coins, since they're no longer minted. Old ones have to be kept out of the
+  counts.
+- A till keeps none of a denomination that it didn't give as change on any recent day.
+- When tills have to give up pieces for another, those that have a move anyway give first, and then
+  those with the most to spare. A tie goes to the till that was passed first.
+- In a shortage, the few pieces that rounding leaves over stay where they are if they can. Otherwise
+  they go first to a till that has a move anyway.
+- A refusal names only the first problem, going through the tills, the safe and then the bag sizes.

@@ -1,4 +1,98 @@
 # cashup
 
 A library for a C back-office program. It divides a South African grocer's counted notes and coins
-into a float for each till, a bank deposit and an order for more change.
+into a float (starting cash) for each till, the safe and a bank deposit. It also says which cash to
+move where, and what change to order. It keeps nothing between calls, so the cash book is yours.
+
+## Build it, and run the demo
+
+    stet release cashup.stet --lib c -o out
+    cc -O2 -iquote out hosts/c/cash_office.c out/cashup_rt.c out/libcashup.a -pthread -o out/cash_office
+    out/cash_office
+
+That prints [an evening's closing sheet](hosts/c/cash_office.expected) for a shop with three tills.
+
+## Call it
+
+```c
+#include <stdio.h>
+#include "cashup.h"
+
+int main(void) {
+  // A Cash has a number of pieces for each of 10c, 20c, 50c, R1, R2, R5, R10, R20, R50, R100, R200.
+  cashup_Cash change_given = {.pieces.data[cashup_Denomination_r5] = 30};
+  cashup_Till till = {
+    .counted.pieces.data = {[cashup_Denomination_r5] = 4, [cashup_Denomination_r200] = 12},
+    .recent_days = {&change_given, 1},
+  };
+  cashup_Shop shop = {
+    .tills = {&till, 1},
+    .safe.pieces.data[cashup_Denomination_r5] = 40,
+    .bag_sizes.pieces.data = {100, 100, 100, 100, 50, 20, 100, 100, 100, 100, 100},
+  };
+
+  cashup_PlanOrProblem made = cashup_plan(&shop);
+  if (made.kind == cashup_PlanOrProblem_failed) {
+    cashup_Text reason = cashup_describe(&made.failed);
+    fprintf(stderr, "%.*s\n", (int)reason.size, reason.data);
+    cashup_drop_Text(&reason);
+    return 1;
+  }
+
+  // This prints "2 moves, and order 20 R5 coins".
+  long long order = made.ok.order.pieces.data[cashup_Denomination_r5];
+  printf("%zu moves, and order %lld R5 coins\n", made.ok.moves.size, order);
+  cashup_drop_Plan(&made.ok);
+}
+```
+
+out/cashup.h describes each field. `cashup_value_in_cents` totals a Cash for the cash book, and
+`cashup_label` names a denomination.
+
+A shop is refused if a count or a day's use is negative, a bag size is below 1, any of those is over
+a billion, or a till has no recent days. Running out of memory, or passing over a billion tills, ends
+the process, unless you make the call inside `cashup_TRY` (see out/cashup_rt.h).
+
+## How it decides
+
+Each denomination is decided by itself.
+
+- **Minimum.** A till's minimum is the most that it gave as change on any one of its recent days.
+- **Floats.** A till is topped up to its minimum, or skimmed to twice that. In between it's left
+  alone, unless another till needs the pieces and the safe has run out.
+- **Shortage.** If the shop can't meet every minimum, the tills share all that there is in
+  proportion to their minimums. Each gets at least its share, rounded down.
+- **Deposit.** The safe keeps a reserve of up to the tills' minimums again. Above that, notes go to
+  the bank loose and coins in full bags. Coins that don't fill a bag stay in the safe.
+- **Order.** It's the fewest full bags or bundles that bring the whole shop up to twice the minimums.
+- **Moves.** Cash goes straight from a place that has too much to one that has too little. Moves
+  between the same two places are listed together.
+
+## What's proved
+
+These hold for every plan, and rules.stet states them in terms of what you pass and get back.
+
+- Every counted note and coin ends up in exactly one till, the safe or the deposit.
+- Deposited coins come in full bags.
+- Each minimum is the till's busiest recent day. While any till is below its minimum of a
+  denomination, no till is above its own, and none of it is in the safe or the deposit.
+- The moves leave each place with exactly what the plan says. They never take more from a place than
+  was counted there, so any order works.
+- No piece is moved twice. A denomination that moves at all takes fewer moves than there are places
+  whose count of it changes.
+- The order is the fewest full bags that bring what the shop keeps up to twice the minimums, and
+  nothing is both ordered and deposited.
+
+It's also proved that planning ends, that a shop is refused for just the reasons above, and that no
+sum overflows and no index is out of range. The proofs rely on Stet's own libraries.
+
+## What's only tested
+
+- The ceiling of twice the minimum, the shares in a shortage, the safe's reserve, and that all of the
+  surplus is deposited. Those are proved of the functions that work them out, but only tested of the
+  whole plan.
+- Which tills are left alone, and how the moves are paired and listed. Their number is small, but
+  isn't always the least possible.
+- Which problem a refusal names and its wording, the labels, and values in cents.
+- The C interface and the demo, by test/hosts.sh. Its largest shop has 50,000 tills, and takes well
+  under a second.
