@@ -22,6 +22,10 @@
 6. No note or coin is moved twice, and a denomination takes fewer moves than there are places whose
    count of it changes.
 7. We order enough change, in full bags, and never order what we're depositing.
+8. Each till starts with from its minimum to twice that. If the shop has too little for that, each
+   gets at least its share in proportion to the minimums, rounded down.
+9. We never bank the safe's reserve, which is the tills' minimums again. We bank every note and
+   every full bag of coins that the safe would have above it.
 
 ## Other rules
 - There are no 1c, 2c or 5c coins, since they're no longer minted. Old ones have to be kept out of the

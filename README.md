@@ -82,15 +82,16 @@ These hold for every plan, and rules.stet states them in terms of what you pass 
   whose count of it changes.
 - The order is the fewest full bags that bring what the shop keeps up to twice the minimums, and
   nothing is both ordered and deposited.
+- If the shop can meet every minimum, each till gets from its minimum to twice that. If it can't,
+  each gets at least its share, rounded down.
+- The deposit never cuts into the safe's reserve, and leaves no note and no full bag of coins above
+  it. So the shop keeps at most three busy days' use of any note, and none that no till gives out.
 
 It's also proved that planning ends, that a shop is refused for just the reasons above, and that no
 sum overflows and no index is out of range. The proofs rely on Stet's own libraries.
 
 ## What's only tested
 
-- The ceiling of twice the minimum, the shares in a shortage, the safe's reserve, and that all of the
-  surplus is deposited. Those are proved of the functions that work them out, but only tested of the
-  whole plan.
 - Which tills are left alone, and how the moves are paired and listed. Their number is small, but
   isn't always the least possible.
 - Which problem a refusal names and its wording, the labels, and values in cents.

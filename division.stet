@@ -34,9 +34,13 @@ pub spec fn Division.is_right_for(self, shop: Shop, d: Denomination) -> Bool {
     and bag_size > 0
     and @floats.sum() + @safe + @deposit == total
     and (not d.is_coin or @deposit % bag_size == 0)
-    and (total < needed or every i, float in @floats { float >= @minimums[i] })
+    and (total < needed or every i, float in @floats { @minimums[i] <= float <= 2 * @minimums[i] })
     and (total >= needed or every i, float in @floats { float <= @minimums[i] })
+    and (total >= needed
+      or every i, float in @floats { (float + 1) * needed > @minimums[i] * total })
     and (total >= needed or @safe + @deposit == 0)
+    and (@deposit == 0 or @safe >= needed)
+    and @safe < needed + (if d.is_coin { bag_size } else { 1 })
     and @order % bag_size == 0
     and total - @deposit + @order >= 2 * needed
     and (@order == 0 or (@deposit == 0 and total + @order - bag_size < 2 * needed))

@@ -13,6 +13,9 @@ spec fn keeps_the_rules(shop: Shop, plan: Plan, d: Denomination) -> Bool {
     and never_overdraws(shop, plan, d)
     and moves_are_few(shop, plan, d)
     and orders_enough(shop, plan, d)
+    and floats_are_in_bounds(shop, plan, d)
+    and banks_the_surplus(shop, plan, d)
+    and keeps_no_idle_cash(shop, plan, d)
 }
 
 // The minimum that the plan reports, and that the other rules use, is the busiest recent day's use.
@@ -124,4 +127,42 @@ spec fn orders_enough(shop: Shop, plan: Plan, d: Denomination) -> Bool {
     and kept + order >= two_days
     and (order == 0 or plan.deposit.count(d) == 0)
     and (order == 0 or kept + order - shop.bag_sizes.count(d) < two_days)
+}
+
+spec fn in_shop(shop: Shop, d: Denomination) -> Int {
+  shop.safe.count(d) + shop.tills.sum(till => till.counted.count(d))
+}
+
+spec fn sum_of_minimums(plan: Plan, d: Denomination) -> Int {
+  plan.floats.sum(float => float.minimum.count(d))
+}
+
+// Rule 8. In a shortage, a till is less than one piece below its exact share.
+spec fn floats_are_in_bounds(shop: Shop, plan: Plan, d: Denomination) -> Bool {
+  total = in_shop(shop, d)
+  needed = sum_of_minimums(plan, d)
+  every float in plan.floats {
+    pieces = float.cash.count(d)
+    minimum = float.minimum.count(d)
+    if total >= needed {
+      minimum <= pieces <= 2 * minimum
+    } else {
+      pieces <= minimum and (pieces + 1) * needed > minimum * total
+    }
+  }
+}
+
+// Rule 9. Above its reserve, the safe has too little to bank: no note, and less than a bag of
+// coins.
+spec fn banks_the_surplus(shop: Shop, plan: Plan, d: Denomination) -> Bool {
+  reserve = sum_of_minimums(plan, d)
+  smallest_deposit = if d.cents > 500 { 1 } else { shop.bag_sizes.count(d) }
+  (plan.deposit.count(d) == 0 or plan.safe.count(d) >= reserve)
+    and plan.safe.count(d) < reserve + smallest_deposit
+}
+
+// What a robbery could take. A note that no till gives as change, as with the R200, all goes to the
+// bank, and the shop never keeps more of any note than three busy days would use.
+spec fn keeps_no_idle_cash(shop: Shop, plan: Plan, d: Denomination) -> Bool {
+  d.cents <= 500 or in_shop(shop, d) - plan.deposit.count(d) <= 3 * sum_of_minimums(plan, d)
 }

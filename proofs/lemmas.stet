@@ -21,6 +21,9 @@ proof fn amounts_follow(shop: Shop, plan: Plan, d: Denomination, divided: Divisi
   claim is_fair(plan, d)
   claim serves_tills_first(plan, d)
   claim orders_enough(shop, plan, d)
+  claim floats_are_in_bounds(shop, plan, d)
+  claim banks_the_surplus(shop, plan, d)
+  claim keeps_no_idle_cash(shop, plan, d)
 
   prove plan.floats.sum(float => float.cash.count(d)) == divided.floats.sum()
   prove plan.floats.sum(float => float.minimum.count(d)) == divided.minimums.sum()
