@@ -36,3 +36,5 @@
 - In a shortage, the few pieces that rounding leaves over stay where they are if they can. Otherwise
   they go first to a till that has a move anyway.
 - A refusal names only the first problem, going through the tills, the safe and then the bag sizes.
+  In a till, the count comes before the days. Tills and days go in the order that they were passed,
+  and denominations from the smallest up.

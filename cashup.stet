@@ -37,6 +37,7 @@ export fn plan(shop: Shop) -> Plan fails Problem {
 
   claim terminates
   claim succeeds == shop.is_valid()
+  claim if fails problem { shop.has_first(problem) }
   claim if succeeds { result.floats.size == shop.tills.size }
   claim if succeeds {
     every d: Denomination { keeps_the_rules(shop, result, d) }

@@ -1,5 +1,5 @@
 import ./helpers { cash_of, no_cash, usual_bags }
-import ./shop { Till }
+import ./shop { CountAt, Till, UseAt }
 
 // Two tills on an evening with plenty of large notes and 10c coins, and too few R5 coins.
 fn evening_plan() -> Plan {
@@ -58,4 +58,35 @@ test "a shop with no cash orders two busy days of change" {
 
 test "a shop with a bad number gets no plan" {
   expect plan(Shop { tills: [], safe: no_cash, bag_sizes: no_cash }) fails :bad_bag_size(:c10)
+}
+
+// Returns why the shop is refused. It always is, since no bag sizes are given.
+fn refusal(tills: [Till], safe: Cash) -> Problem {
+  _ = plan(Shop { tills, safe, bag_sizes: no_cash }) catch problem { return problem }
+  panic("a shop with no bag sizes got a plan")
+}
+
+test "a refusal goes through the tills in turn, the safe and then the bag sizes" {
+  bad = cash_of([(:r5, -1)])
+  days = [no_cash]
+  good = Till { counted: no_cash, recent_days: days }
+  new = Till { counted: no_cash, recent_days: [] }
+  miscounted = Till { counted: bad, recent_days: days }
+
+  expect refusal([good, new, miscounted], bad) == :no_recent_days(1)
+  expect refusal([good, good, miscounted], bad)
+    == :bad_till_count(CountAt { till: 2, denomination: :r5 })
+  expect refusal([good, good, good], bad) == :bad_safe_count(:r5)
+  expect refusal([good, good, good], no_cash) == :bad_bag_size(:c10)
+}
+
+test "in a till, a refusal names the count before the days, and the smallest denomination" {
+  bad = cash_of([(:r2, -1), (:r50, -1)])
+  days = [no_cash, cash_of([(:r100, -1), (:r200, -1)]), bad]
+  miscount: Problem = :bad_till_count(CountAt { till: 0, denomination: :r2 })
+
+  expect refusal([Till { counted: bad, recent_days: days }], no_cash) == miscount
+  expect refusal([Till { counted: bad, recent_days: [] }], no_cash) == miscount
+  expect refusal([Till { counted: no_cash, recent_days: days }], no_cash)
+    == :bad_use(UseAt { till: 0, day: 1, denomination: :r100 })
 }

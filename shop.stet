@@ -66,9 +66,45 @@ pub spec fn Shop.is_valid(self) -> Bool {
   is_within(@safe, 0) and is_within(@bag_sizes, 1) and every till in @tills { till.is_valid() }
 }
 
+// The denomination's number is out of range, and no smaller denomination's is.
+pub spec fn is_first_outside(cash: Cash, least: Int, named: Denomination) -> Bool {
+  not least <= cash.count(named) <= max_count and every d: Denomination {
+    d.cents >= named.cents or least <= cash.count(d) <= max_count
+  }
+}
+
+// The till has this problem, and no earlier one. `till` is its index in the shop.
+pub spec fn Till.has_first(self, problem: Problem, till: Int) -> Bool {
+  match problem {
+    :bad_till_count(at) => at.till == till and is_first_outside(@counted, 0, at.denomination)
+    :no_recent_days(at) => at == till and is_within(@counted, 0) and @recent_days.size == 0
+    :bad_use(at) => at.till == till
+      and is_within(@counted, 0)
+      and at.day < @recent_days.size
+      and (every day in 0..at.day { is_within(@recent_days[day], 0) })
+      and is_first_outside(@recent_days[at.day], 0, at.denomination)
+    :bad_safe_count(_) | :bad_bag_size(_) => false
+  }
+}
+
+// The shop has this problem, and no earlier one. The tills come first, then the safe, and then the
+// bag sizes.
+pub spec fn Shop.has_first(self, problem: Problem) -> Bool {
+  are_tills_valid = every till in @tills { till.is_valid() }
+  match problem {
+    :bad_till_count(_) | :no_recent_days(_) | :bad_use(_) => any i, till in @tills {
+      till.has_first(problem, i) and every earlier in 0..i { @tills[earlier].is_valid() }
+    }
+    :bad_safe_count(d) => are_tills_valid and is_first_outside(@safe, 0, d)
+    :bad_bag_size(d) =>
+      are_tills_valid and is_within(@safe, 0) and is_first_outside(@bag_sizes, 1, d)
+  }
+}
+
 // Fails with the shop's first problem, if it has one.
 pub fn Shop.validate(self) fails Problem {
   claim succeeds == @is_valid()
+  claim if fails problem { @has_first(problem) }
 
   for index, till in @tills { till.validate(index) }
   if first_outside(@safe, 0) is some(denomination) { fail :bad_safe_count(denomination) }
@@ -77,6 +113,7 @@ pub fn Shop.validate(self) fails Problem {
 
 fn Till.validate(self, till: Size) fails Problem {
   claim succeeds == @is_valid()
+  claim if fails problem { @has_first(problem, till) }
 
   if first_outside(@counted, 0) is some(denomination) {
     fail :bad_till_count(CountAt { till, denomination })
@@ -94,6 +131,7 @@ fn Till.validate(self, till: Size) fails Problem {
 
 fn first_outside(cash: Cash, least: Int) -> Denomination? {
   claim (result is none) == is_within(cash, least)
+  claim if result is some(denomination) { is_first_outside(cash, least, denomination) }
 
   Denomination.all.first_where(denomination => not least <= cash.count(denomination) <= max_count)
 }
