@@ -26,6 +26,9 @@
    gets at least its share in proportion to the minimums, rounded down.
 9. We never bank the safe's reserve, which is the tills' minimums again. We bank every note and
    every full bag of coins that the safe would have above it.
+10. A till that's within rule 8's bounds is left alone, and one that isn't goes to the nearer bound.
+    Tills only give more than that when the safe has run out, and only take more to use up a
+    scarce denomination.
 
 ## Other rules
 - There are no 1c, 2c or 5c coins, since they're no longer minted. Old ones have to be kept out of the

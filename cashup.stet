@@ -7,6 +7,7 @@ must not panic
 
 import ./cash { Cash, Denomination, denomination_count, max_tills }
 import ./division { Division }
+import ./float_rules
 import ./moves { Changes, Move, Place }
 import ./shop { Problem, Shop }
 
@@ -62,6 +63,7 @@ export fn plan(shop: Shop) -> Plan fails Problem {
   prove every d: Denomination { keeps_the_rules(shop, made, d) } by {
     permutation_filter(made.moves, unsorted, move => move.denomination == d)
     amounts_follow(shop, made, d, divisions[Int(d)])
+    floats_follow(shop, made, d, divisions[Int(d)])
     moves_follow(shop, made, d, divisions[Int(d)])
   }
 

@@ -5,6 +5,7 @@ must not panic
 
 import ./bank
 import ./cash { Denomination, max_tills }
+import ./float_rules
 import ./floats { Drawer }
 import ./moves { Changes, Move }
 import ./shop { Shop }
@@ -47,6 +48,13 @@ pub spec fn Division.is_right_for(self, shop: Shop, d: Denomination) -> Bool {
     and (every move in @moves { move.denomination == d })
 }
 
+pub spec fn Division.disturbs_little(self, shop: Shop, d: Denomination) -> Bool {
+  opaque
+
+  total = shop.safe.count(d) + shop.tills.sum(till => till.counted.count(d))
+  float_rules.disturb_little(@floats, shop.counts(d), @minimums, total)
+}
+
 // The moves take each place from what was counted there to what it should have.
 pub spec fn Division.is_reached(self, shop: Shop, d: Denomination) -> Bool {
   @changes.tills.size == shop.tills.size
@@ -62,6 +70,7 @@ pub fn divide(shop: Shop, d: Denomination) -> Division {
   proved require shop.is_valid()
 
   claim result.is_right_for(shop, d)
+  claim result.disturbs_little(shop, d)
   claim result.is_reached(shop, d)
 
   count = shop.tills.size
@@ -75,6 +84,8 @@ pub fn divide(shop: Shop, d: Denomination) -> Division {
   needed = drawers.sum(drawer => drawer.minimum)
   bag_size = shop.bag_sizes.count(d)
   prove needed == minimums.sum()
+  prove drawers.map(drawer => Int(drawer.counted)) == shop.counts(d)
+  prove drawers.map(drawer => Int(drawer.minimum)) == minimums
 
   made_up = floats.make_up(drawers, shop.safe.count(d))
   left_over = total - made_up.sum()

@@ -1,8 +1,11 @@
 // Decides how many pieces of one denomination each till starts with.
 
+part proofs/floats
+
 must not panic
 
 import ./cash { Count, max_count, max_tills }
+import ./float_rules { Leeway }
 
 // One till's compartment for the denomination.
 pub data Drawer { counted: Count, minimum: Count }
@@ -16,6 +19,8 @@ pub fn make_up(drawers: [Drawer], in_safe: Count) -> List<Int> {
 
   spec all = in_safe + drawers.sum(drawer => drawer.counted)
   spec wanted = drawers.sum(drawer => drawer.minimum)
+  spec counts = drawers.map(drawer => Int(drawer.counted))
+  spec minimums = drawers.map(drawer => Int(drawer.minimum))
 
   claim result.size == drawers.size
   claim every float in result { float >= 0 }
@@ -33,6 +38,8 @@ pub fn make_up(drawers: [Drawer], in_safe: Count) -> List<Int> {
     }
   }
 
+  claim float_rules.disturb_little(result, counts, minimums, all)
+
   total = in_safe + drawers.sum(drawer => drawer.counted)
   needed = drawers.sum(drawer => drawer.minimum)
   bands = if total >= needed { roomy_bands(drawers) } else { fair_bands(drawers, total, needed) }
@@ -43,8 +50,12 @@ pub fn make_up(drawers: [Drawer], in_safe: Count) -> List<Int> {
   is_changing = List.filled_by(count, i => nearest[i] != drawers[i].counted)
   handed_out = nearest.sum()
 
+  prove bands.sum(band => band.low) <= total
+  proof bands_are_leeways(drawers, bands, nearest, total)
+
   if handed_out > total {
     spare = List.filled_by(count, i => nearest[i] - bands[i].low)
+    prove spare.sum() == handed_out - bands.sum(band => band.low)
     cuts = spread(handed_out - total, spare, is_changing)
     return List.filled_by(count, i => nearest[i] - cuts[i])
   }
@@ -53,6 +64,7 @@ pub fn make_up(drawers: [Drawer], in_safe: Count) -> List<Int> {
 
   // The shares were rounded down, and a scarce piece is of no use in the safe.
   room = List.filled_by(count, i => bands[i].high - nearest[i])
+  prove room.sum() == needed - handed_out
   additions = spread(total - handed_out, room, is_changing)
   List.filled_by(count, i => nearest[i] + additions[i])
 }
@@ -73,6 +85,8 @@ fn fair_bands(drawers: [Drawer], total: Int, needed: Int) -> List<Band> {
   claim every i, drawer in drawers {
     result[i].high == drawer.minimum and (result[i].low + 1) * needed > drawer.minimum * total
   }
+
+  claim every i, drawer in drawers { result[i].low == drawer.minimum * total / needed }
 
   var bands = List<Band>()
   for at, drawer in drawers {

@@ -16,6 +16,8 @@ spec fn keeps_the_rules(shop: Shop, plan: Plan, d: Denomination) -> Bool {
     and floats_are_in_bounds(shop, plan, d)
     and banks_the_surplus(shop, plan, d)
     and keeps_no_idle_cash(shop, plan, d)
+    and disturbs_little(shop, plan, d)
+    and uses_the_safe_first(shop, plan, d)
 }
 
 // The minimum that the plan reports, and that the other rules use, is the busiest recent day's use.
@@ -165,4 +167,40 @@ spec fn banks_the_surplus(shop: Shop, plan: Plan, d: Denomination) -> Bool {
 // bank, and the shop never keeps more of any note than three busy days would use.
 spec fn keeps_no_idle_cash(shop: Shop, plan: Plan, d: Denomination) -> Bool {
   d.cents <= 500 or in_shop(shop, d) - plan.deposit.count(d) <= 3 * sum_of_minimums(plan, d)
+}
+
+spec fn floats_of(plan: Plan, d: Denomination) -> List<Int> {
+  plan.floats.map(float => float.cash.count(d))
+}
+
+spec fn minimums_of(plan: Plan, d: Denomination) -> List<Int> {
+  plan.floats.map(float => float.minimum.count(d))
+}
+
+// Rule 10, which float_rules.stet spells out.
+spec fn disturbs_little(shop: Shop, plan: Plan, d: Denomination) -> Bool {
+  float_rules.disturb_little(
+    floats_of(plan, d),
+    shop.counts(d),
+    minimums_of(plan, d),
+    in_shop(shop, d),
+  )
+}
+
+// Rule 10. The clerk never opens a drawer that was fine as it was, or moves a piece more than a
+// drawer needs, while there's some to be had from the safe or the deposit.
+spec fn uses_the_safe_first(shop: Shop, plan: Plan, d: Denomination) -> Bool {
+  plan.safe.count(d) + plan.deposit.count(d) == 0 or every i, till in shop.tills {
+    counted = till.counted.count(d)
+    pieces = plan.floats[i].cash.count(d)
+    minimum = plan.floats[i].minimum.count(d)
+    pieces
+      == if counted < minimum {
+        minimum
+      } else if counted > 2 * minimum {
+        2 * minimum
+      } else {
+        counted
+      }
+  }
 }

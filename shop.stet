@@ -52,6 +52,11 @@ export fn describe(problem: Problem) -> Text {
   }
 }
 
+// What was counted in each till.
+pub spec fn Shop.counts(self, d: Denomination) -> List<Int> {
+  @tills.map(till => till.counted.count(d))
+}
+
 pub spec fn is_within(cash: Cash, least: Int) -> Bool {
   every denomination: Denomination { least <= cash.count(denomination) <= max_count }
 }

@@ -29,6 +29,17 @@ proof fn amounts_follow(shop: Shop, plan: Plan, d: Denomination, divided: Divisi
   prove plan.floats.sum(float => float.minimum.count(d)) == divided.minimums.sum()
 }
 
+proof fn floats_follow(shop: Shop, plan: Plan, d: Denomination, divided: Division) {
+  require shop.is_valid(), divided.is_right_for(shop, d), plan.has_amounts_of(divided, d)
+  require divided.disturbs_little(shop, d)
+
+  claim disturbs_little(shop, plan, d)
+  claim uses_the_safe_first(shop, plan, d)
+
+  prove floats_of(plan, d) == divided.floats
+  prove minimums_of(plan, d) == divided.minimums
+}
+
 proof fn moves_follow(shop: Shop, plan: Plan, d: Denomination, divided: Division) {
   require shop.is_valid(), divided.is_reached(shop, d), plan.has_amounts_of(divided, d)
   require accounts_for_all(shop, plan, d), is_permutation(moves_of(plan.moves, d), divided.moves)
