@@ -37,7 +37,8 @@
 - When tills have to give up pieces for another, those that have a move anyway give first, and then
   those with the most to spare. A tie goes to the till that was passed first.
 - In a shortage, the few pieces that rounding leaves over stay where they are if they can. Otherwise
-  they go first to a till that has a move anyway.
+  they go first to a till that has a move anyway, and then to the one that's furthest below its
+  minimum. A tie goes to the till that was passed first.
 - A refusal names only the first problem, going through the tills, the safe and then the bag sizes.
   In a till, the count comes before the days. Tills and days go in the order that they were passed,
   and denominations from the smallest up.

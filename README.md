@@ -88,6 +88,8 @@ These hold for every plan, and rules.stet states them in terms of what you pass 
   it. So the shop keeps at most three busy days' use of any note, and none that no till gives out.
 - While any of a denomination is left for the safe or the deposit, each till is topped up to just its
   minimum, skimmed to just twice that, or else left alone.
+- Once the safe has run out, tills give or take no more than they have to, and in the order that
+  NOTES.md gives, including its ties.
 
 It's also proved that planning ends, that a shop is refused for just the reasons above, that a
 refusal names the shop's first problem and where it is, and that no sum overflows and no index is out
@@ -95,7 +97,7 @@ of range. The proofs rely on Stet's own libraries.
 
 ## What's only tested
 
-- Which tills give or take once the safe has run out, and how the moves are paired and listed. Their number is small, but
+- How the moves are paired and listed. Their number is small, but
   isn't always the least possible.
 - A refusal's wording, the labels, and values in cents.
 - The C interface and the demo, by test/hosts.sh. Its largest shop has 50,000 tills, and takes well

@@ -32,6 +32,55 @@ pub spec fn stay_near(floats: [Int], tills: [Leeway], total: Int, is_scarce: Boo
     }
 }
 
+// Whether till `a` is asked before till `b`. `limits` is the most that each could give, or take.
+pub spec fn is_ahead(a: Int, b: Int, limits: [Int], is_changing: [Bool]) -> Bool {
+  require 0 <= a < limits.size, 0 <= b < limits.size, is_changing.size == limits.size
+
+  if is_changing[a] != is_changing[b] {
+    is_changing[a]
+  } else if limits[a] != limits[b] {
+    limits[a] > limits[b]
+  } else {
+    a < b
+  }
+}
+
+// No till has a portion until all those ahead of it have reached their limits.
+pub spec fn are_in_turn(portions: [Int], limits: [Int], is_changing: [Bool]) -> Bool {
+  portions.size == limits.size
+    and is_changing.size == limits.size
+    and every b, portion in portions {
+      portion <= 0 or every a, limit in limits {
+        not is_ahead(a, b, limits, is_changing) or portions[a] == limit
+      }
+    }
+}
+
+pub spec fn have_to_change(tills: [Leeway]) -> List<Bool> {
+  tills.map(till => till.nearest() != till.counted)
+}
+
+pub spec fn give_in_turn(floats: [Int], tills: [Leeway]) -> Bool {
+  floats.size == tills.size
+    and are_in_turn(
+      range_list(0, tills.size).map(i => tills[i].nearest() - floats[i]),
+      tills.map(till => till.nearest() - till.low),
+      have_to_change(tills),
+    )
+}
+
+pub spec fn take_in_turn(floats: [Int], tills: [Leeway]) -> Bool {
+  floats.size == tills.size
+    and are_in_turn(
+      range_list(0, tills.size).map(i => floats[i] - tills[i].nearest()),
+      tills.map(till => till.high - till.nearest()),
+      have_to_change(tills),
+    )
+}
+
 pub spec fn disturb_little(floats: [Int], counts: [Int], minimums: [Int], total: Int) -> Bool {
-  stay_near(floats, leeways(counts, minimums, total), total, total < minimums.sum())
+  tills = leeways(counts, minimums, total)
+  stay_near(floats, tills, total, total < minimums.sum())
+    and give_in_turn(floats, tills)
+    and take_in_turn(floats, tills)
 }

@@ -52,10 +52,13 @@ pub fn make_up(drawers: [Drawer], in_safe: Count) -> List<Int> {
 
   prove bands.sum(band => band.low) <= total
   proof bands_are_leeways(drawers, bands, nearest, total)
+  spec tills = float_rules.leeways(counts, minimums, all)
+  prove float_rules.have_to_change(tills) == is_changing
 
   if handed_out > total {
     spare = List.filled_by(count, i => nearest[i] - bands[i].low)
     prove spare.sum() == handed_out - bands.sum(band => band.low)
+    prove tills.map(till => till.nearest() - till.low) == spare
     cuts = spread(handed_out - total, spare, is_changing)
     return List.filled_by(count, i => nearest[i] - cuts[i])
   }
@@ -65,6 +68,7 @@ pub fn make_up(drawers: [Drawer], in_safe: Count) -> List<Int> {
   // The shares were rounded down, and a scarce piece is of no use in the safe.
   room = List.filled_by(count, i => bands[i].high - nearest[i])
   prove room.sum() == needed - handed_out
+  prove tills.map(till => till.high - till.nearest()) == room
   additions = spread(total - handed_out, room, is_changing)
   List.filled_by(count, i => nearest[i] + additions[i])
 }
@@ -101,20 +105,32 @@ fn fair_bands(drawers: [Drawer], total: Int, needed: Int) -> List<Band> {
 }
 
 // Splits an amount among the drawers, with a limit for each. To disturb few of them, it begins with
-// those that have a transfer anyway, and then goes from the largest limit down.
+// those that have a transfer anyway, and then goes from the largest limit down. The sort is
+// stable, so a tie goes to the earlier drawer.
 fn spread(amount: Int, limits: [Int], is_changing: [Bool]) -> List<Int> {
   require amount >= 0, limits.size == is_changing.size, every limit in limits { limit >= 0 }
   proved require amount <= limits.sum()
 
   claim result.size == limits.size and result.sum() == amount
   claim every i, limit in limits { 0 <= result[i] <= limit }
+  claim float_rules.are_in_turn(result, limits, is_changing)
 
   order = List.filled_by(limits.size, i => i).sorted_by(i => (not is_changing[i], -limits[i]))
+  prove every b in 0..order.size {
+    every a in 0..b {
+      float_rules.is_ahead(order[a], order[b], limits, is_changing)
+    }
+  }
+
   var portions = List.filled(limits.size, 0), left = amount
   for at, i in order {
     invariant left >= 0 and portions.sum() + left == amount
     invariant every j, limit in limits { 0 <= portions[j] <= limit }
     invariant left == 0 or every j in order[..at] { portions[j] == limits[j] }
+    invariant every j in order[at..] { portions[j] == 0 }
+    invariant every b in 0..at {
+      portions[order[b]] == 0 or every a in 0..b { portions[order[a]] == limits[order[a]] }
+    }
 
     portion = min(left, limits[i] - portions[i])
     portions[i] += portion

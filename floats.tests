@@ -20,6 +20,15 @@ test "a drawer that's being skimmed anyway gives before one that isn't" {
   expect floats_for([(0, 10), (11, 5), (90, 50)], 4) == [10, 5, 90]
 }
 
+test "of two drawers with as much to spare, the one that was passed first gives" {
+  expect floats_for([(15, 10), (7, 10), (15, 10)], 0) == [12, 10, 15]
+  expect floats_for([(15, 10), (15, 10), (15, 10), (3, 10)], 0) == [10, 13, 15, 10]
+}
+
+test "of two drawers with as much room, the one that was passed first takes" {
+  expect floats_for([(0, 10), (0, 10), (0, 10)], 11) == [5, 3, 3]
+}
+
 test "with exactly enough, every drawer gets its minimum" {
   expect floats_for([(0, 10), (25, 20)], 5) == [10, 20]
 }
