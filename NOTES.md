@@ -8,7 +8,7 @@
 - **How much stays in the safe?** Here it's up to one more busy day's change for the tills, since an
   order can't arrive before they open. A shop whose change takes days to come would want more.
 - **What is one transfer, and how few is "few"?** Here it's one denomination going from one place
-  to another. Rule 6 bounds their number, which isn't always the least possible.
+  to another. Rules 6 and 11 bound their number, which isn't always the least possible.
 - **Who pays for the change order?** Here the bank charges the shop's account, so no notes are held
   back from the deposit to pay for it.
 
@@ -29,6 +29,7 @@
 10. A till that's within rule 8's bounds is left alone, and one that isn't goes to the nearer bound.
     Tills only give more than that when the safe has run out, and only take more to use up a
     scarce denomination.
+11. No other plan that keeps rules 1, 4 and 8 changes fewer tills' counts of a denomination.
 
 ## Other rules
 - There are no 1c, 2c or 5c coins, since they're no longer minted. Old ones have to be kept out of the

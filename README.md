@@ -90,6 +90,8 @@ These hold for every plan, and rules.stet states them in terms of what you pass 
   minimum, skimmed to just twice that, or else left alone.
 - Once the safe has run out, tills give or take no more than they have to, and in the order that
   NOTES.md gives, including its ties.
+- A denomination's count changes in as few tills as it can. No other floats within those bounds
+  change fewer, short of holding cash back from a till that's below its minimum.
 
 It's also proved that planning ends, that a shop is refused for just the reasons above, that a
 refusal names the shop's first problem and where it is, and that no sum overflows and no index is out

@@ -1,6 +1,8 @@
 // The rules for which tills are disturbed, for one denomination. Only claims use this file, and it
 // shares nothing with floats.stet's code, so that a slip there can't change the rules too.
 
+part proofs/fewest
+
 // What a till holds, and the least and the most that it may start with.
 pub spec data Leeway { counted: Int, low: Int, high: Int }
 

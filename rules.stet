@@ -18,6 +18,7 @@ spec fn keeps_the_rules(shop: Shop, plan: Plan, d: Denomination) -> Bool {
     and keeps_no_idle_cash(shop, plan, d)
     and disturbs_little(shop, plan, d)
     and uses_the_safe_first(shop, plan, d)
+    and changes_fewest_tills(shop, plan, d)
 }
 
 // The minimum that the plan reports, and that the other rules use, is the busiest recent day's use.
@@ -202,5 +203,24 @@ spec fn uses_the_safe_first(shop: Shop, plan: Plan, d: Denomination) -> Bool {
       } else {
         counted
       }
+  }
+}
+
+// A plan that could have been made instead, since its amounts keep rules 1, 4 and 8.
+spec fn is_an_option(shop: Shop, plan: Plan, d: Denomination) -> Bool {
+  plan.floats.size == shop.tills.size
+    and has_minimums(shop, plan, d)
+    and accounts_for_all(shop, plan, d)
+    and serves_tills_first(plan, d)
+    and floats_are_in_bounds(shop, plan, d)
+}
+
+// Rule 11.
+spec fn changes_fewest_tills(shop: Shop, plan: Plan, d: Denomination) -> Bool {
+  opaque
+
+  every other: Plan {
+    not is_an_option(shop, other, d)
+      or tills_changing(shop, plan, d) <= tills_changing(shop, other, d)
   }
 }

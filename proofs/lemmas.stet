@@ -40,6 +40,62 @@ proof fn floats_follow(shop: Shop, plan: Plan, d: Denomination, divided: Divisio
   prove minimums_of(plan, d) == divided.minimums
 }
 
+proof fn fewest_follows(shop: Shop, plan: Plan, d: Denomination) {
+  require shop.is_valid(), is_an_option(shop, plan, d), disturbs_little(shop, plan, d)
+
+  claim changes_fewest_tills(shop, plan, d)
+
+  prove every other: Plan {
+    if is_an_option(shop, other, d) {
+      tills_changing(shop, plan, d) <= tills_changing(shop, other, d)
+    }
+  } by {
+    is_no_better(shop, plan, other, d)
+  }
+}
+
+proof fn is_no_better(shop: Shop, plan: Plan, other: Plan, d: Denomination) {
+  require shop.is_valid(), is_an_option(shop, plan, d), disturbs_little(shop, plan, d)
+  require is_an_option(shop, other, d)
+
+  claim tills_changing(shop, plan, d) <= tills_changing(shop, other, d)
+
+  spec total = in_shop(shop, d)
+  spec minimums = minimums_of(plan, d)
+  spec tills = float_rules.leeways(shop.counts(d), minimums, total)
+  prove minimums_of(other, d) == minimums
+  fits_leeways(shop, other, d)
+  float_rules.none_change_fewer(
+    floats_of(plan, d),
+    floats_of(other, d),
+    tills,
+    total,
+    total < minimums.sum(),
+  )
+  prove tills_changing(shop, plan, d)
+    == range_list(0, tills.size).count(i => floats_of(plan, d)[i] != tills[i].counted)
+  prove tills_changing(shop, other, d)
+    == range_list(0, tills.size).count(i => floats_of(other, d)[i] != tills[i].counted)
+}
+
+proof fn fits_leeways(shop: Shop, plan: Plan, d: Denomination) {
+  spec total = in_shop(shop, d)
+  spec floats = floats_of(plan, d)
+  spec tills = float_rules.leeways(shop.counts(d), minimums_of(plan, d), total)
+
+  require shop.is_valid(), is_an_option(shop, plan, d)
+
+  claim tills.size == shop.tills.size
+  claim every i, till in tills { till.counted == shop.tills[i].counted.count(d) }
+  claim every i, till in tills { till.low <= floats[i] <= till.high }
+  claim floats.sum() <= total and (total >= minimums_of(plan, d).sum() or floats.sum() == total)
+
+  prove total >= 0
+  prove minimums_of(plan, d).sum() == sum_of_minimums(plan, d)
+  prove floats.sum() == plan.floats.sum(float => float.cash.count(d))
+  prove has_short_till(plan, d) or floats.sum() >= sum_of_minimums(plan, d)
+}
+
 proof fn moves_follow(shop: Shop, plan: Plan, d: Denomination, divided: Division) {
   require shop.is_valid(), divided.is_reached(shop, d), plan.has_amounts_of(divided, d)
   require accounts_for_all(shop, plan, d), is_permutation(moves_of(plan.moves, d), divided.moves)
