@@ -40,6 +40,9 @@
 - In a shortage, the few pieces that rounding leaves over stay where they are if they can. Otherwise
   they go first to a till that has a move anyway, and then to the one that's furthest below its
   minimum. A tie goes to the till that was passed first.
+- A place that has some to give is paired with one that lacks just that many, if one is free.
+- Moves are listed by where they come from and then where they go: the tills in order, the safe and
+  then the deposit. Within a trip, they go from the smallest denomination up.
 - A refusal names only the first problem, going through the tills, the safe and then the bag sizes.
   In a till, the count comes before the days. Tills and days go in the order that they were passed,
   and denominations from the smallest up.

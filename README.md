@@ -79,7 +79,7 @@ These hold for every plan, and rules.stet states them in terms of what you pass 
 - The moves leave each place with exactly what the plan says. They never take more from a place than
   was counted there, so any order works.
 - No piece is moved twice. A denomination that moves at all takes fewer moves than there are places
-  whose count of it changes.
+  whose count of it changes. Moves between the same two places are listed together.
 - The order is the fewest full bags that bring what the shop keeps up to twice the minimums, and
   nothing is both ordered and deposited.
 - If the shop can meet every minimum, each till gets from its minimum to twice that. If it can't,
@@ -99,8 +99,8 @@ of range. The proofs rely on Stet's own libraries.
 
 ## What's only tested
 
-- How the moves are paired and listed. Their number is small, but
-  isn't always the least possible.
+- That a place with some to give is paired with one that lacks just that many, which saves a move,
+  and the order of the trips. The number of moves isn't always the least possible.
 - A refusal's wording, the labels, and values in cents.
 - The C interface and the demo, by test/hosts.sh. Its largest shop has 50,000 tills, and takes well
   under a second.

@@ -40,6 +40,7 @@ export fn plan(shop: Shop) -> Plan fails Problem {
   claim succeeds == shop.is_valid()
   claim if fails problem { shop.has_first(problem) }
   claim if succeeds { result.floats.size == shop.tills.size }
+  claim if succeeds { moves.are_listed_by_trip(result.moves) }
   claim if succeeds {
     every d: Denomination { keeps_the_rules(shop, result, d) }
   }

@@ -85,9 +85,22 @@ spec fn index_of(place: Place, till_count: Int) -> Int {
   }
 }
 
+pub spec fn is_same_trip(a: Move, b: Move) -> Bool { a.from == b.from and a.to == b.to }
+
+// Once the list goes on to another pair of places, it never comes back.
+pub spec fn are_listed_by_trip(moves: [Move]) -> Bool {
+  every last in 0..moves.size {
+    every first in 0..last {
+      not is_same_trip(moves[first], moves[last])
+        or every between in first..last { is_same_trip(moves[between], moves[last]) }
+    }
+  }
+}
+
 // Puts the moves between the same two places together, so that they're made in one trip.
 pub fn in_working_order(take moves: List<Move>) -> List<Move> {
   claim is_permutation(result, old moves)
+  claim are_listed_by_trip(result)
 
   moves.sort_by(move => (move.from.rank(), move.to.rank()))
   moves

@@ -20,3 +20,25 @@ test "places that match exactly are paired, which saves a transfer" {
 test "without a match, a giver fills one place and goes on to the next" {
   expect found([-5, -5, 3, 7]) == [(0, 2, 3), (0, 3, 2), (1, 3, 5)]
 }
+
+// The range is small, so that places often match.
+type SmallChange = Int where -4 <= it <= 4
+
+test "every exact match is settled by one transfer" (some_changes: List<SmallChange>) {
+  changes = some_changes.map(change => Int(change)) + [-some_changes.sum(change => Int(change))]
+
+  var unmatched = List<Int>(), matches = 0
+  for change in changes {
+    if change == 0 { continue }
+    if unmatched.find(-change) is some(at) {
+      _ = unmatched.remove(at)
+      matches += 1
+    } else {
+      unmatched.push(change)
+    }
+  }
+
+  transfers = find(changes)
+  expect transfers.count(each => changes[each.from] == -changes[each.to]) == matches
+  expect transfers.size <= matches + max(unmatched.size - 1, 0)
+}

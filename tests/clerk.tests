@@ -116,3 +116,11 @@ test "counting again after the moves finds nothing more to do" (seed: u32) {
   again = Evening { ..evening, drawers }.plan()
   expect again.moves.is_empty() and again.order == plan.order
 }
+
+test "the moves go by source, then destination, then denomination, with no repeats" (seed: u32) {
+  evening = random_evening(seed)
+  tills = evening.days.size
+  keys = evening.plan().moves
+    .map(move => (index_of(move.from, tills), index_of(move.to, tills), Int(move.denomination)))
+  for i in 1..keys.size { expect keys[i - 1] < keys[i] }
+}
