@@ -95,12 +95,13 @@ These hold for every plan, and rules.stet states them in terms of what you pass 
 
 It's also proved that planning ends, that a shop is refused for just the reasons above, that a
 refusal names the shop's first problem and where it is, and that no sum overflows and no index is out
-of range. The proofs rely on Stet's own libraries.
+of range. `cashup_value_in_cents` gives the exact value whenever that fits in 64 bits, and otherwise
+none. The proofs rely on Stet's own libraries.
 
 ## What's only tested
 
 - That a place with some to give is paired with one that lacks just that many, which saves a move,
   and the order of the trips. The number of moves isn't always the least possible.
-- A refusal's wording, the labels, and values in cents.
+- A refusal's wording, and the labels.
 - The C interface and the demo, by test/hosts.sh. Its largest shop has 50,000 tills, and takes well
   under a second.

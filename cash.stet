@@ -29,8 +29,21 @@ pub data Cash { pieces: [Int; denomination_count] }
 
 pub fn Cash.count(self, denomination: Denomination) -> Int { @pieces[Int(denomination)] }
 
+// The values are written out again, in the order of `pieces` that C callers rely on.
+pub spec fn Cash.worth(self) -> Int {
+  n = @pieces
+  cent_coins = 10 * n[0] + 20 * n[1] + 50 * n[2]
+  rand_coins = n[3] + 2 * n[4] + 5 * n[5]
+  notes = 10 * n[6] + 20 * n[7] + 50 * n[8] + 100 * n[9] + 200 * n[10]
+  cent_coins + 100 * (rand_coins + notes)
+}
+
 // Returns what the cash is worth in cents, or none if that doesn't fit in 64 bits.
 export fn value_in_cents(cash: Cash) -> Int? {
+  claim never panics
+  claim (result is not none) == (Int.min_value() <= cash.worth() <= Int.max_value())
+  claim if result is some(cents) { cents == cash.worth() }
+
   var total: i128 = 0
   for denomination in Denomination.all {
     total += i128(cash.count(denomination)) * denomination.cents
