@@ -104,4 +104,5 @@ none. The proofs rely on Stet's own libraries.
   and the order of the trips. The number of moves isn't always the least possible.
 - A refusal's wording, and the labels.
 - The C interface and the demo, by test/hosts.sh. Its largest shop has 50,000 tills, and takes well
-  under a second.
+  under a second. It also tests that a dropped plan leaks nothing, and that `cashup_TRY` survives
+  running out of memory.

@@ -127,9 +127,43 @@ static void test_refusals(void) {
   cashup_drop_Text(&reason);
 }
 
+// Plans a shop and drops the plan, with all of the memory coming from the heap.
+static cashup_TryStatus try_plan(cashup_Heap *heap, const cashup_Shop *shop) {
+  static cashup_PlanOrProblem made;
+  cashup_TryStatus status = cashup_TRY(heap, made = cashup_plan(shop));
+  if (status != cashup_RETURNED) return status;
+
+  EXPECT(made.kind == cashup_PlanOrProblem_ok);
+  expect_moves_reach_plan(shop, &made.ok);
+  return cashup_TRY(heap, cashup_drop_Plan(&made.ok));
+}
+
+static void test_memory(void) {
+  enum { TILLS = 1000 };
+  cashup_Cash day = random_cash(50);
+  cashup_Till *tills = zeroed(TILLS, sizeof *tills);
+  for (size_t i = 0; i < TILLS; i++) {
+    tills[i] = (cashup_Till){.counted = random_cash(200), .recent_days = {&day, 1}};
+  }
+  cashup_Shop shop = {.tills = {tills, TILLS}, .bag_sizes = bag_sizes};
+
+  // The caller survives running out.
+  cashup_Heap small = {.limit = 64 * 1024};
+  EXPECT(try_plan(&small, &shop) == cashup_OUT_OF_MEMORY);
+
+  // One plan needs under 4 kB a till, and dropping it frees everything.
+  cashup_Heap enough = {.limit = TILLS * 4000};
+  EXPECT(try_plan(&enough, &shop) == cashup_RETURNED);
+  EXPECT(enough.size == 0);
+
+  cashup_free_heap(&enough);
+  free(tills);
+}
+
 int main(int argc, char **argv) {
   test_no_tills();
   test_refusals();
+  test_memory();
   for (int i = 0; i < 2000; i++) test_random_shop(1 + i % 30, 200, 1 + i % 170);
 
   // The largest counts, first with plenty of everything and then with a shortage.
