@@ -50,6 +50,7 @@ pub fn make_up(drawers: [Drawer], in_safe: Count) -> List<Int> {
   is_changing = List.filled_by(count, i => nearest[i] != drawers[i].counted)
   handed_out = nearest.sum()
 
+  // These steps match the lists here with those in the rules.
   prove bands.sum(band => band.low) <= total
   proof bands_are_leeways(drawers, bands, nearest, total)
   spec tills = float_rules.leeways(counts, minimums, all)
@@ -116,6 +117,8 @@ fn spread(amount: Int, limits: [Int], is_changing: [Bool]) -> List<Int> {
   claim float_rules.are_in_turn(result, limits, is_changing)
 
   order = List.filled_by(limits.size, i => i).sorted_by(i => (not is_changing[i], -limits[i]))
+
+  // The sort key puts the drawers in just the order that the rule asks for.
   prove every b in 0..order.size {
     every a in 0..b {
       float_rules.is_ahead(order[a], order[b], limits, is_changing)
@@ -127,10 +130,6 @@ fn spread(amount: Int, limits: [Int], is_changing: [Bool]) -> List<Int> {
     invariant left >= 0 and portions.sum() + left == amount
     invariant every j, limit in limits { 0 <= portions[j] <= limit }
     invariant left == 0 or every j in order[..at] { portions[j] == limits[j] }
-    invariant every j in order[at..] { portions[j] == 0 }
-    invariant every b in 0..at {
-      portions[order[b]] == 0 or every a in 0..b { portions[order[a]] == limits[order[a]] }
-    }
 
     portion = min(left, limits[i] - portions[i])
     portions[i] += portion

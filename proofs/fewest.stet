@@ -78,12 +78,10 @@ proof fn turns_touch_fewest(ours: [Int], theirs: [Int], limits: [Int], is_changi
   spec last = last_asked(ours, limits, is_changing, limits.size)
   if last >= 0 {
     gap_is_priced(ours, theirs, limits, is_changing, last, limits.size)
-    prove ours[..limits.size] == ours
-      and theirs[..limits.size] == theirs
-      and is_changing[..limits.size] == is_changing
   }
 }
 
+// That argument, for the first `n` tills.
 proof fn gap_is_priced(
   ours: [Int],
   theirs: [Int],

@@ -27,6 +27,4 @@ proof fn bands_are_leeways(drawers: [Drawer], bands: [Band], nearest: [Int], tot
   }
 
   claim tills.sum(till => till.nearest()) == nearest.sum()
-
-  prove minimums.sum() == needed
 }

@@ -25,7 +25,6 @@ proof fn amounts_follow(shop: Shop, plan: Plan, d: Denomination, divided: Divisi
   claim banks_the_surplus(shop, plan, d)
   claim keeps_no_idle_cash(shop, plan, d)
 
-  prove plan.floats.sum(float => float.cash.count(d)) == divided.floats.sum()
   prove plan.floats.sum(float => float.minimum.count(d)) == divided.minimums.sum()
 }
 
@@ -89,11 +88,6 @@ proof fn fits_leeways(shop: Shop, plan: Plan, d: Denomination) {
   claim every i, till in tills { till.counted == shop.tills[i].counted.count(d) }
   claim every i, till in tills { till.low <= floats[i] <= till.high }
   claim floats.sum() <= total and (total >= minimums_of(plan, d).sum() or floats.sum() == total)
-
-  prove total >= 0
-  prove minimums_of(plan, d).sum() == sum_of_minimums(plan, d)
-  prove floats.sum() == plan.floats.sum(float => float.cash.count(d))
-  prove has_short_till(plan, d) or floats.sum() >= sum_of_minimums(plan, d)
 }
 
 proof fn moves_follow(shop: Shop, plan: Plan, d: Denomination, divided: Division) {
