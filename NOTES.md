@@ -27,8 +27,8 @@
 9. We never bank the safe's reserve, which is the tills' minimums again. We bank every note and
    every full bag of coins that the safe would have above it.
 10. A till that's within rule 8's bounds is left alone, and one that isn't goes to the nearer bound.
-    Tills only give more than that when the safe has run out, and only take more to use up a
-    scarce denomination.
+    The only exceptions are to give to another till once the safe has run out, and to take the last
+    pieces of a scarce denomination.
 11. No other plan that keeps rules 1, 4 and 8 changes fewer tills' counts of a denomination.
 
 ## Other rules

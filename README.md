@@ -70,38 +70,54 @@ Each denomination is decided by itself.
 
 ## What's proved
 
-These hold for every plan, and rules.stet states them in terms of what you pass and get back.
+These hold for every plan that `cashup_plan` returns. They're claimed of what you pass and get back,
+mostly in rules.stet and float_rules.stet.
 
+**Amounts**
 - Every counted note and coin ends up in exactly one till, the safe or the deposit.
 - Deposited coins come in full bags.
 - Each minimum is the till's busiest recent day. While any till is below its minimum of a
   denomination, no till is above its own, and none of it is in the safe or the deposit.
-- The moves leave each place with exactly what the plan says. They never take more from a place than
-  was counted there, so any order works.
-- No piece is moved twice. A denomination that moves at all takes fewer moves than there are places
-  whose count of it changes. Moves between the same two places are listed together.
-- The order is the fewest full bags that bring what the shop keeps up to twice the minimums, and
-  nothing is both ordered and deposited.
 - If the shop can meet every minimum, each till gets from its minimum to twice that. If it can't,
   each gets at least its share, rounded down.
 - The deposit never cuts into the safe's reserve, and leaves no note and no full bag of coins above
-  it. So the shop keeps at most three busy days' use of any note, and none that no till gives out.
+  it. So the shop keeps at most three times the minimums of any note, and none that no till gives out.
+- The order is the fewest full bags that bring what the shop keeps up to twice the minimums, and
+  nothing is both ordered and deposited.
+
+**Which tills change**
 - While any of a denomination is left for the safe or the deposit, each till is topped up to just its
   minimum, skimmed to just twice that, or else left alone.
-- Once the safe has run out, tills give or take no more than they have to, and in the order that
-  NOTES.md gives, including its ties.
-- A denomination's count changes in as few tills as it can. No other floats within those bounds
+- When none is left, tills give or take no more than they have to, and in the order that NOTES.md
+  gives, including its ties.
+- A denomination's count changes in as few tills as it can. No other floats within the bounds above
   change fewer, short of holding cash back from a till that's below its minimum.
 
-It's also proved that planning ends, that a shop is refused for just the reasons above, that a
-refusal names the shop's first problem and where it is, and that no sum overflows and no index is out
-of range. `cashup_value_in_cents` gives the exact value whenever that fits in 64 bits, and otherwise
-none. The proofs rely on Stet's own libraries.
+**Moves**
+- The moves leave each place with exactly what the plan says. They never take more from a place than
+  was counted there, so any order works.
+- No piece is moved twice. A denomination that moves at all takes fewer moves than there are places
+  whose count of it changes.
+- Moves between the same two places are listed together.
+
+It's also proved that:
+- A shop is refused for just the reasons above, and a refusal names its first problem and where it is.
+- Planning ends, no sum overflows and no index is out of range.
+- `cashup_value_in_cents` gives the exact value if that fits in 64 bits, and otherwise none.
+
+## Where the proofs stop
+
+- "As few tills as it can" is for one denomination at a time. The number of moves, of trips and of
+  drawers that are opened isn't always the least possible.
+- The limit of a billion tills is checked on every call. No test passes that many.
+- They say nothing of time or memory. They rely on Stet's own libraries, and on the C caller passing
+  good pointers and sizes.
 
 ## What's only tested
 
-- That a place with some to give is paired with one that lacks just that many, which saves a move,
-  and the order of the trips. The number of moves isn't always the least possible.
+- That a place with some to give is paired with one that lacks just that many, which saves a move.
+- The order of the trips, and of the denominations in each.
+- That the limit on a number is a billion. The proofs take it from the code's `max_count`.
 - A refusal's wording, and the labels.
 - The C interface and the demo, by test/hosts.sh. Its largest shop has 50,000 tills, and takes well
   under a second. It also tests that a dropped plan leaks nothing, and that `cashup_TRY` survives
