@@ -102,6 +102,7 @@ mostly in rules.stet and float_rules.stet.
 
 It's also proved that:
 - A shop is refused for just the reasons above, and a refusal names its first problem and where it is.
+- The limits on a number and on the tills are both a billion.
 - Planning ends, no sum overflows and no index is out of range.
 - `cashup_value_in_cents` gives the exact value if that fits in 64 bits, and otherwise none.
 
@@ -117,7 +118,6 @@ It's also proved that:
 
 - That a place with some to give is paired with one that lacks just that many, which saves a move.
 - The order of the trips, and of the denominations in each.
-- That the limit on a number is a billion. The proofs take it from the code's `max_count`.
 - A refusal's wording, and the labels.
 - The C interface and the demo, by test/hosts.sh. Its largest shop has 50,000 tills, and takes well
   under a second. It also tests that a dropped plan leaks nothing, and that `cashup_TRY` survives

@@ -5,7 +5,7 @@ part rules, proofs/lemmas
 
 must not panic
 
-import ./cash { Cash, Denomination, denomination_count, max_tills }
+import ./cash { Cash, Denomination, denomination_count, max_count, max_tills }
 import ./division { Division }
 import ./float_rules
 import ./moves { Changes, Move, Place }

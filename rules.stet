@@ -3,6 +3,10 @@
 
 part of cashup
 
+// The other claims take their limits from the code, so they'd still hold if a slip lowered one and
+// turned good shops away. These are the limits that README.md promises.
+claim max_count == 1_000_000_000 and max_tills == 1_000_000_000
+
 spec fn keeps_the_rules(shop: Shop, plan: Plan, d: Denomination) -> Bool {
   has_minimums(shop, plan, d)
     and accounts_for_all(shop, plan, d)
