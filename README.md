@@ -50,8 +50,9 @@ out/cashup.h describes each field. `cashup_value_in_cents` totals a Cash for the
 `cashup_label` names a denomination.
 
 A shop is refused if a count or a day's use is negative, a bag size is below 1, any of those is over
-a billion, or a till has no recent days. Running out of memory, or passing over a billion tills, ends
-the process, unless you make the call inside `cashup_TRY` (see out/cashup_rt.h).
+a billion, or a till has no recent days. Running out of memory ends the process, unless you make the
+call inside `cashup_TRY` (see out/cashup_rt.h). So does passing over a billion tills, or a
+denomination or a problem that isn't one of the header's.
 
 ## How it decides
 
@@ -110,7 +111,8 @@ It's also proved that:
 
 - "As few tills as it can" is for one denomination at a time. The number of moves, of trips and of
   drawers that are opened isn't always the least possible.
-- The limit of a billion tills is checked on every call. No test passes that many.
+- The limit of a billion tills is checked on every call. slow/till_limit.sh tests that check from C,
+  but no plan is made for that many.
 - They say nothing of time or memory. They rely on Stet's own libraries, and on the C caller passing
   good pointers and sizes.
 

@@ -127,6 +127,16 @@ static void test_refusals(void) {
   cashup_drop_Text(&reason);
 }
 
+static void test_unknown_cases(void) {
+  static cashup_Str label;
+  EXPECT(cashup_TRY(NULL, label = cashup_label(cashup_Denomination_r200)) == cashup_RETURNED);
+  EXPECT(label.size == 4 && memcmp(label.data, "R200", 4) == 0);
+  EXPECT(cashup_TRY(NULL, cashup_label(cashup_denomination_count)) == cashup_PANICKED);
+
+  cashup_Problem problem = {.kind = cashup_Problem_bad_bag_size + 1};
+  EXPECT(cashup_TRY(NULL, cashup_describe(&problem)) == cashup_PANICKED);
+}
+
 // Plans a shop and drops the plan, with all of the memory coming from the heap.
 static cashup_TryStatus try_plan(cashup_Heap *heap, const cashup_Shop *shop) {
   static cashup_PlanOrProblem made;
@@ -163,6 +173,7 @@ static void test_memory(void) {
 int main(int argc, char **argv) {
   test_no_tills();
   test_refusals();
+  test_unknown_cases();
   test_memory();
   for (int i = 0; i < 2000; i++) test_random_shop(1 + i % 30, 200, 1 + i % 170);
 

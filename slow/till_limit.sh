@@ -1,0 +1,9 @@
+#!/bin/sh
+# Passes a billion tills from C. Run it in the package's folder. It's kept out of test/ because it
+# needs 104 GB of address space, and is slow on a machine without huge pages.
+set -eu
+
+stet build --lib c cashup.stet -o dist/c
+cc -O2 -Wall -Wextra -iquote dist/c hosts/c/till_limit.c dist/c/cashup_rt.c dist/c/libcashup.a \
+  -pthread -o dist/till_limit
+dist/till_limit
