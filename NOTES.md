@@ -23,7 +23,7 @@
    count of it changes.
 7. We order enough change, in full bags, and never order what we're depositing.
 8. Each till starts with from its minimum to twice that. If the shop has too little for that, each
-   gets at least its share in proportion to the minimums, rounded down.
+   gets at least its share in proportion to the minimums, rounded down, and at most its minimum.
 9. We never bank the safe's reserve, which is the tills' minimums again. We bank every note and
    every full bag of coins that the safe would have above it.
 10. A till that's within rule 8's bounds is left alone, and one that isn't goes to the nearer bound.
@@ -37,9 +37,10 @@
 - A till keeps none of a denomination that it didn't give as change on any recent day.
 - When tills have to give up pieces for another, those that have a move anyway give first, and then
   those with the most to spare. A tie goes to the till that was passed first.
-- In a shortage, the few pieces that rounding leaves over stay where they are if they can. Otherwise
+- In a shortage, the pieces that rounding leaves over stay where they are if they can. Otherwise
   they go first to a till that has a move anyway, and then to the one that's furthest below its
-  minimum. A tie goes to the till that was passed first.
+  minimum. Each is filled to its minimum before the next gets any. A tie goes to the till that was
+  passed first.
 - A place that has some to give is paired with one that lacks just that many, if one is free.
 - Moves are listed by where they come from and then where they go: the tills in order, the safe and
   then the deposit. Within a trip, they go from the smallest denomination up.

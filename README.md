@@ -61,8 +61,9 @@ Each denomination is decided by itself.
 - **Minimum.** A till's minimum is the most that it gave as change on any one of its recent days.
 - **Floats.** A till is topped up to its minimum, or skimmed to twice that. In between it's left
   alone, unless another till needs the pieces and the safe has run out.
-- **Shortage.** If the shop can't meet every minimum, the tills share all that there is in
-  proportion to their minimums. Each gets at least its share, rounded down.
+- **Shortage.** If the shop can't meet every minimum, the tills get all that there is. Each gets its
+  share in proportion to the minimums, rounded down. That leaves over less than a piece for each
+  till. To save moves, those aren't spread evenly, so one till may get them all.
 - **Deposit.** The safe keeps a reserve of up to the tills' minimums again. Above that, notes go to
   the bank loose and coins in full bags. Coins that don't fill a bag stay in the safe.
 - **Order.** It's the fewest full bags or bundles that bring the whole shop up to twice the minimums.
@@ -80,7 +81,7 @@ mostly in rules.stet and float_rules.stet.
 - Each minimum is the till's busiest recent day. While any till is below its minimum of a
   denomination, no till is above its own, and none of it is in the safe or the deposit.
 - If the shop can meet every minimum, each till gets from its minimum to twice that. If it can't,
-  each gets at least its share, rounded down.
+  each gets from its share, rounded down, to its minimum.
 - The deposit never cuts into the safe's reserve, and leaves no note and no full bag of coins above
   it. So the shop keeps at most three times the minimums of any note, and none that no till gives out.
 - The order is the fewest full bags that bring what the shop keeps up to twice the minimums, and

@@ -42,6 +42,14 @@ test "pieces left by rounding stay where they are, or join a transfer that's mad
   expect floats_for([(3, 10), (3, 10), (0, 10)], 5) == [3, 3, 5]
 }
 
+test "pieces left by rounding fill one drawer, even if others then open with none" {
+  expect floats_for(List.filled(12, (0, 10)), 11) == [10, 1] + List.filled(10, 0)
+}
+
+test "in a shortage a drawer gives up its extra, though every share rounds down to nothing" {
+  expect floats_for([(2, 1), (0, 1), (0, 1)], 0) == [1, 1, 0]
+}
+
 test "the largest counts are shared exactly" {
   drawers = List.filled(20, Drawer { counted: max_count / 2, minimum: max_count })
   expect make_up(drawers, max_count) == List.filled(20, 550_000_000)
