@@ -1,36 +1,12 @@
 # Notes
 
 ## Open questions about the spec
-- **What is a till's minimum?** SPEC.md only passes in recent use. Here it's the most of a
-  denomination that the till gave as change on any one recent day. So a float has no fixed value in
-  rand, and one freak day raises the minimum for as long as the caller passes that day in.
-- **Should a minimum have a floor?** Here it has none. A till can't give change that it doesn't have,
-  so a long shortage lowers its minimum. If no till gave an R5 on any recent day, the tills are
-  emptied of R5s, the full bags are banked and none are ordered. The caller could pass a floor for
-  each till, and can get the same effect today by adding a made-up day.
-- **What is "extra"?** Here it's anything above a till's minimum, even if the till held it already.
-- **Should the last pieces in a shortage be spread evenly?** Here they aren't, to save moves. With 11
-  R5 coins in the safe and 12 empty tills that each need 10, one gets 10, one gets 1 and ten get
-  none. One piece each would take 11 moves and not 2, and would give up rule 11.
-- **How much stays in the safe?** Here it's up to one more busy day's change for the tills, since an
-  order can't arrive before they open. A shop whose change takes days to come would want more.
-- **What is one transfer, and how few is "few"?** Here it's one denomination going from one place
-  to another. Rules 6 and 11 bound their number, which isn't always the least possible. A till
-  that's 1 over its bound gives just that 1, even if giving 5 would save a move from the safe. If a
-  transfer is a trip between two places, with any denominations, the plan isn't built to save those.
-  In made-up shops of 10 tills it took 30 trips, or 50 in a shortage. Sending everything through the
-  safe would take 21, but would move pieces twice and give up rules 5 and 6.
-- **Who pays for the change order?** Here the bank charges the shop's account, so no notes are held
-  back from the deposit to pay for it.
-- **Does an order arrive before the next count?** Here it's assumed to. Nothing says what's already
-  on order, so until it comes, each night's plan orders it again.
-- **Should notes be ordered by the bundle?** Here they are, but they're banked loose. A shop that wants
-  ten R100s and has nine orders a bundle of 100, and banks 95 of them once they've come. A bag size
-  of 1 avoids that, if the bank supplies loose notes.
-- **Can a count include 1c, 2c or 5c coins?** Here it can't, since they're no longer minted. Any that
-  customers still pay with have to be kept out of the counts, and so out of the plan.
+None.
 
 ## Rules that must always hold
+A till's minimum of a denomination is exactly the larger of its floor and its busiest recent day.
+That's the minimum that the plan reports, and that all of these rules use.
+
 1. Every note and coin that we counted ends up in exactly one till, the safe or the deposit.
 2. The coins that we deposit come in full bags.
 3. No till has more than its minimum of a denomination while another is below its own.
@@ -50,16 +26,24 @@
 11. No other plan that keeps rules 1, 4 and 8 changes fewer tills' counts of a denomination.
 
 ## Other rules
-- A till keeps none of a denomination that it didn't give as change on any recent day.
+- A floor is from 0 to a billion pieces of each denomination, and is zero if it isn't set.
+- A till with no recent days is accepted if its floor has at least one piece, and otherwise refused.
+- A till keeps none of a denomination if its floor of it is zero and it gave none as change on any
+  recent day. So a new till with no days gets only the denominations that its floor has.
+- A float has no fixed value in rand. One freak day raises a minimum for as long as it's passed in.
+- "Extra" in SPEC.md is anything above a till's minimum, even if the till held it already.
 - When tills have to give up pieces for another, those that have a move anyway give first, and then
   those with the most to spare. A tie goes to the till that was passed first.
 - In a shortage, the pieces that rounding leaves over stay where they are if they can. Otherwise
   they go first to a till that has a move anyway, and then to the one that's furthest below its
   minimum. Each is filled to its minimum before the next gets any. A tie goes to the till that was
-  passed first.
+  passed first. So they aren't spread evenly: 11 coins among 12 empty tills that each need 10 go 10,
+  1 and ten zeros.
+- A transfer is one denomination going from one place to another. Rules 6 and 11 make them few
+  enough, though not always the fewest. No piece is moved twice to save a trip.
 - A place that has some to give is paired with one that lacks just that many, if one is free.
 - Moves are listed by where they come from and then where they go: the tills in order, the safe and
   then the deposit. Within a trip, they go from the smallest denomination up.
 - A refusal names only the first problem, going through the tills, the safe and then the bag sizes.
-  In a till, the count comes before the days. Tills and days go in the order that they were passed,
-  and denominations from the smallest up.
+  In a till, it's the count, the floor and then the days. Tills and days go in the order that they
+  were passed, and denominations from the smallest up.

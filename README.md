@@ -70,6 +70,15 @@ Each denomination is decided by itself.
 - **Moves.** Cash goes straight from a place that has too much to one that has too little. Moves
   between the same two places are listed together.
 
+## Limits
+
+- **An order that hasn't arrived is ordered again.** Each order is taken to arrive before the next
+  count, and nothing tells the library what's on its way. Check for that before you send another.
+- The bank charges the order to the shop's account, so no cash is held back to pay for it.
+- Notes are ordered by the bundle and banked loose, so most of a bundle may go back the next night.
+  If you can get a note loose, pass a bag size of 1 for it.
+- Keep 1c, 2c and 5c coins out of the counts. They're no longer minted, and aren't in the plan.
+
 ## What's proved
 
 These hold for every plan that `cashup_plan` returns. They're claimed of what you pass and get back,
