@@ -90,3 +90,67 @@ test "in a till, a refusal names the count before the days, and the smallest den
   expect refusal([Till { counted: no_cash, recent_days: days }], no_cash)
     == :bad_use(UseAt { till: 0, day: 1, denomination: :r100 })
 }
+
+fn r5s(count: Int) -> Cash { cash_of([(:r5, count)]) }
+
+test "a floor keeps a till that had no R5s to give from having them all banked" {
+  days = [no_cash, no_cash]
+  till = Till { counted: no_cash, recent_days: days, floor: r5s(30) }
+  made = plan(Shop { tills: [till], safe: r5s(100), bag_sizes: usual_bags })
+  expect made.floats == [Float { cash: r5s(30), minimum: r5s(30) }]
+  expect made.safe == r5s(30) and made.deposit == r5s(40) and made.order == no_cash
+
+  without = Till { counted: no_cash, recent_days: days }
+  expect plan(Shop { tills: [without], safe: r5s(100), bag_sizes: usual_bags }).deposit == r5s(100)
+}
+
+test "a floor that the shop can't meet is ordered" {
+  days = [no_cash, no_cash]
+  tills = [Till { counted: no_cash, recent_days: days, floor: r5s(30) }]
+  made = plan(Shop { tills, safe: no_cash, bag_sizes: usual_bags })
+  expect made.floats == [Float { cash: no_cash, minimum: r5s(30) }]
+  expect made.moves.is_empty() and made.order == r5s(60)
+}
+
+test "a day that's busier than the floor sets the minimum" {
+  days = [r5s(45), r5s(20)]
+  tills = [Till { counted: r5s(100), recent_days: days, floor: r5s(30) }]
+  made = plan(Shop { tills, safe: no_cash, bag_sizes: usual_bags })
+  expect made.floats == [Float { cash: r5s(90), minimum: r5s(45) }]
+  expect made.moves == [Move { from: :till(0), to: :safe, denomination: :r5, count: 10 }]
+  expect made.deposit == no_cash and made.order == no_cash
+}
+
+test "a floor counts toward a till's share in a shortage" {
+  quiet_days = [no_cash]
+  busy_days = [r5s(10)]
+  tills = [
+    Till { counted: no_cash, recent_days: quiet_days, floor: r5s(30) },
+    Till { counted: r5s(20), recent_days: busy_days },
+  ]
+  made = plan(Shop { tills, safe: no_cash, bag_sizes: usual_bags })
+  expect made.floats
+    == [Float { cash: r5s(15), minimum: r5s(30) }, Float { cash: r5s(5), minimum: r5s(10) }]
+  expect made.moves == [Move { from: :till(1), to: :till(0), denomination: :r5, count: 15 }]
+  expect made.order == r5s(60)
+}
+
+test "the largest floor is accepted, and ordered twice over" {
+  days = [no_cash]
+  tills = [Till { counted: no_cash, recent_days: days, floor: r5s(1_000_000_000) }]
+  expect plan(Shop { tills, safe: no_cash, bag_sizes: usual_bags }).order == r5s(2_000_000_000)
+}
+
+test "in a till, a refusal names the floor after the count and before the days" {
+  quiet_days = [no_cash]
+  bad_days = [cash_of([(:c10, -1)])]
+  good = Till { counted: no_cash, recent_days: quiet_days }
+  floor = cash_of([(:r2, -1), (:r5, 1_000_000_001)])
+  bad = Till { counted: no_cash, recent_days: bad_days, floor }
+
+  floor_refusal = "till 2's floor of R2 has to be from 0 to 1000000000"
+  expect shop.describe(refusal([good, bad], no_cash)) == floor_refusal
+  expect shop.describe(refusal([good, Till { ..bad, recent_days: [] }], no_cash)) == floor_refusal
+  expect shop.describe(refusal([good, Till { ..bad, counted: cash_of([(:r200, -1)]) }], no_cash))
+    == "till 2's count of R200 has to be from 0 to 1000000000"
+}

@@ -25,12 +25,15 @@ spec fn keeps_the_rules(shop: Shop, plan: Plan, d: Denomination) -> Bool {
     and changes_fewest_tills(shop, plan, d)
 }
 
-// The minimum that the plan reports, and that the other rules use, is the busiest recent day's use.
+// The minimum that the plan reports, and that the other rules use, is the larger of the floor and
+// the busiest recent day's use.
 spec fn has_minimums(shop: Shop, plan: Plan, d: Denomination) -> Bool {
   every i, till in shop.tills {
     minimum = plan.floats[i].minimum.count(d)
-    (every day in till.recent_days { day.count(d) <= minimum })
-      and (any day in till.recent_days { day.count(d) == minimum })
+    floor = till.floor.count(d)
+    floor <= minimum
+      and (every day in till.recent_days { day.count(d) <= minimum })
+      and (floor == minimum or any day in till.recent_days { day.count(d) == minimum })
   }
 }
 
@@ -124,16 +127,16 @@ spec fn moves_are_few(shop: Shop, plan: Plan, d: Denomination) -> Bool {
     and (list.size == 0 or list.size < changing)
 }
 
-// Rule 7. Once the order arrives, the shop has change for two busy days.
+// Rule 7. Once the order arrives, the shop has twice the minimums.
 spec fn orders_enough(shop: Shop, plan: Plan, d: Denomination) -> Bool {
   order = plan.order.count(d)
   kept = plan.floats.sum(float => float.cash.count(d)) + plan.safe.count(d)
-  two_days = 2 * plan.floats.sum(float => float.minimum.count(d))
+  wanted = 2 * plan.floats.sum(float => float.minimum.count(d))
   order >= 0
     and order % shop.bag_sizes.count(d) == 0
-    and kept + order >= two_days
+    and kept + order >= wanted
     and (order == 0 or plan.deposit.count(d) == 0)
-    and (order == 0 or kept + order - shop.bag_sizes.count(d) < two_days)
+    and (order == 0 or kept + order - shop.bag_sizes.count(d) < wanted)
 }
 
 spec fn in_shop(shop: Shop, d: Denomination) -> Int {
@@ -168,8 +171,8 @@ spec fn banks_the_surplus(shop: Shop, plan: Plan, d: Denomination) -> Bool {
     and plan.safe.count(d) < reserve + smallest_deposit
 }
 
-// What a robbery could take. A note that no till gives as change, as with the R200, all goes to the
-// bank, and the shop never keeps more of any note than three busy days would use.
+// What a robbery could take. A note that no till has a minimum of, as with the R200, all goes to
+// the bank, and the shop never keeps more of any note than three times the minimums.
 spec fn keeps_no_idle_cash(shop: Shop, plan: Plan, d: Denomination) -> Bool {
   d.cents <= 500 or in_shop(shop, d) - plan.deposit.count(d) <= 3 * sum_of_minimums(plan, d)
 }

@@ -2,15 +2,19 @@
 
 must not panic
 
-import ./cash { Cash, Count, Denomination, max_count }
+import ./cash { Cash, Count, Denomination, denomination_count, max_count }
 
 pub data Till {
   // What's in the drawer at closing time.
   counted: Cash,
 
   // The pieces that the till gave as change on each recent day, in any order. For a new till, pass
-  // the days of one like it. For a till that will be closed, pass one day of zeros.
+  // the days of one like it. For a till that will be closed, pass one day of zeros and no floor.
   recent_days: [Cash],
+
+  // The least that the till's minimum can be, however little change it gave. It's zero if it isn't
+  // set.
+  floor: Cash = Cash { pieces: [0; denomination_count] },
 }
 
 pub data Shop {
@@ -29,20 +33,22 @@ pub data Shop {
 pub data CountAt { till: Size, denomination: Denomination }
 pub data UseAt { till: Size, day: Size, denomination: Denomination }
 
-// Why no plan was made. A count or a day's use has to be from 0 to max_count, and a bag size
-// from 1.
+// Why no plan was made. A count, a floor or a day's use has to be from 0 to max_count, and a bag
+// size from 1. New cases go last, so that the others keep their numbers in C.
 pub type Problem =
   | bad_till_count(CountAt)
   | bad_use(UseAt)
   | no_recent_days(Size)
   | bad_safe_count(Denomination)
   | bad_bag_size(Denomination)
+  | bad_floor(CountAt)
 
 // Returns a line to show the clerk. It numbers the tills and the days from 1.
 export fn describe(problem: Problem) -> Text {
   allowed = "has to be from 0 to {max_count}"
   match problem {
     :bad_till_count(at) => "till {at.till + 1}'s count of {at.denomination.label} {allowed}"
+    :bad_floor(at) => "till {at.till + 1}'s floor of {at.denomination.label} {allowed}"
     :bad_use(at) =>
       "till {at.till + 1}'s use of {at.denomination.label} on day {at.day + 1} {allowed}"
     :no_recent_days(till) => "till {till + 1} has no recent days to base its float on"
@@ -63,6 +69,7 @@ pub spec fn is_within(cash: Cash, least: Int) -> Bool {
 
 pub spec fn Till.is_valid(self) -> Bool {
   is_within(@counted, 0)
+    and is_within(@floor, 0)
     and @recent_days.size > 0
     and every day in @recent_days { is_within(day, 0) }
 }
@@ -82,9 +89,13 @@ pub spec fn is_first_outside(cash: Cash, least: Int, named: Denomination) -> Boo
 pub spec fn Till.has_first(self, problem: Problem, till: Int) -> Bool {
   match problem {
     :bad_till_count(at) => at.till == till and is_first_outside(@counted, 0, at.denomination)
-    :no_recent_days(at) => at == till and is_within(@counted, 0) and @recent_days.size == 0
+    :bad_floor(at) =>
+      at.till == till and is_within(@counted, 0) and is_first_outside(@floor, 0, at.denomination)
+    :no_recent_days(at) =>
+      at == till and is_within(@counted, 0) and is_within(@floor, 0) and @recent_days.size == 0
     :bad_use(at) => at.till == till
       and is_within(@counted, 0)
+      and is_within(@floor, 0)
       and at.day < @recent_days.size
       and (every day in 0..at.day { is_within(@recent_days[day], 0) })
       and is_first_outside(@recent_days[at.day], 0, at.denomination)
@@ -97,7 +108,7 @@ pub spec fn Till.has_first(self, problem: Problem, till: Int) -> Bool {
 pub spec fn Shop.has_first(self, problem: Problem) -> Bool {
   are_tills_valid = every till in @tills { till.is_valid() }
   match problem {
-    :bad_till_count(_) | :no_recent_days(_) | :bad_use(_) => any i, till in @tills {
+    :bad_till_count(_) | :bad_floor(_) | :no_recent_days(_) | :bad_use(_) => any i, till in @tills {
       till.has_first(problem, i) and every earlier in 0..i { @tills[earlier].is_valid() }
     }
     :bad_safe_count(d) => are_tills_valid and is_first_outside(@safe, 0, d)
@@ -124,6 +135,10 @@ fn Till.validate(self, till: Size) fails Problem {
     fail :bad_till_count(CountAt { till, denomination })
   }
 
+  if first_outside(@floor, 0) is some(denomination) {
+    fail :bad_floor(CountAt { till, denomination })
+  }
+
   // With nothing to go by, the till would be emptied and open with no change.
   if @recent_days.is_empty() { fail :no_recent_days(till) }
 
@@ -141,13 +156,15 @@ fn first_outside(cash: Cash, least: Int) -> Denomination? {
   Denomination.all.first_where(denomination => not least <= cash.count(denomination) <= max_count)
 }
 
-// A till's minimum is enough to get through its busiest recent day again.
+// A till's minimum is enough to get through its busiest recent day again. A till can't give change
+// that it doesn't have, so the floor keeps a shortage from wearing the minimum away.
 pub fn Till.minimum(self, denomination: Denomination) -> Int {
   claim every day in @recent_days { result >= day.count(denomination) }
-  claim result == 0 or any day in @recent_days { result == day.count(denomination) }
-  claim result >= 0
+  claim result >= @floor.count(denomination)
+  claim result == @floor.count(denomination)
+    or any day in @recent_days { result == day.count(denomination) }
 
-  var most = 0
+  var most = @floor.count(denomination)
   for day in @recent_days { most = max(most, day.count(denomination)) }
   most
 }

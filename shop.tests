@@ -19,6 +19,11 @@ test "a number that's out of range is refused, with where it is" {
     denomination: :r5,
   })
 
+  expect validate_with(Till { ..quiet, floor: bad }) fails :bad_floor(CountAt {
+    till: 1,
+    denomination: :r5,
+  })
+
   expect validate_with(Till { ..quiet, recent_days: [no_cash, no_cash, bad] }) fails :bad_use(
     UseAt { till: 1, day: 2, denomination: :r5 }
   )
@@ -38,7 +43,11 @@ test "a till with no recent days is refused" {
 
 test "the largest numbers are accepted" {
   most = Cash { pieces: [max_count; 11] }
-  expect validate_with(Till { counted: most, recent_days: [most] }, most, most) succeeds
+  expect validate_with(
+    Till { counted: most, recent_days: [most], floor: most },
+    most,
+    most,
+  ) succeeds
 }
 
 test "each denomination's minimum comes from its own busiest day" {
@@ -47,8 +56,16 @@ test "each denomination's minimum comes from its own busiest day" {
   expect (till.minimum(:r1), till.minimum(:r2), till.minimum(:r200)) == (7, 9, 0)
 }
 
+test "each denomination's minimum is the larger of its floor and its busiest day" {
+  days = [cash_of([(:r1, 4), (:r2, 9), (:r5, 6)]), cash_of([(:r1, 7), (:r2, 1)])]
+  floor = cash_of([(:r1, 8), (:r2, 8), (:r5, 6), (:r10, 3)])
+  till = Till { counted: no_cash, recent_days: days, floor }
+  expect Cash.filled_by(d => till.minimum(d)) == cash_of([(:r1, 8), (:r2, 9), (:r5, 6), (:r10, 3)])
+}
+
 test describe {
   :bad_till_count(CountAt { till: 0, denomination: :r5 }) => "till 1's count of R5 has to be from 0 to 1000000000"
+  :bad_floor(CountAt { till: 1, denomination: :r5 })      => "till 2's floor of R5 has to be from 0 to 1000000000"
   :bad_use(UseAt { till: 1, day: 2, denomination: :c20 }) => "till 2's use of 20c on day 3 has to be from 0 to 1000000000"
   :no_recent_days(3)                                      => "till 4 has no recent days to base its float on"
   :bad_safe_count(:r200)                                  => "the safe's count of R200 has to be from 0 to 1000000000"

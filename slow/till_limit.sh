@@ -1,6 +1,6 @@
 #!/bin/sh
 # Passes a billion tills from C. Run it in the package's folder. It's kept out of test/ because it
-# needs 104 GB of address space, and is slow on a machine without huge pages.
+# needs 192 GB of address space, and is slow on a machine without huge pages.
 set -eu
 
 stet build --lib c cashup.stet -o dist/c

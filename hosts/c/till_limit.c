@@ -5,7 +5,7 @@
 #include "cashup.h"
 
 int main(void) {
-  // These tills take 104 GB of address space, but are all zeros and never written, so they cost
+  // These tills take 192 GB of address space, but are all zeros and never written, so they cost
   // only their page tables. Huge pages make that cheaper, if the machine has them.
   size_t limit = cashup_max_tills, bytes = (limit + 1) * sizeof(cashup_Till);
   cashup_Till *tills = mmap(NULL, bytes, PROT_READ, MAP_PRIVATE | MAP_ANONYMOUS, -1, 0);
