@@ -135,6 +135,17 @@ test "a floor counts toward a till's share in a shortage" {
   expect made.order == r5s(60)
 }
 
+test "a new till's float comes from its floor alone" {
+  r200s = cash_of([(:r200, 3)])
+  till = Till { counted: r200s, recent_days: [], floor: r5s(10) }
+  made = plan(Shop { tills: [till], safe: r5s(25), bag_sizes: usual_bags })
+  expect made.floats == [Float { cash: r5s(10), minimum: r5s(10) }]
+  expect made.safe == r5s(15) and made.deposit == r200s and made.order == no_cash
+
+  expect shop.describe(refusal([Till { ..till, floor: no_cash }], r5s(25)))
+    == "till 1 has no recent days to base its float on"
+}
+
 test "the largest floor is accepted, and ordered twice over" {
   days = [no_cash]
   tills = [Till { counted: no_cash, recent_days: days, floor: r5s(1_000_000_000) }]

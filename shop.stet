@@ -8,8 +8,9 @@ pub data Till {
   // What's in the drawer at closing time.
   counted: Cash,
 
-  // The pieces that the till gave as change on each recent day, in any order. For a new till, pass
-  // the days of one like it. For a till that will be closed, pass one day of zeros and no floor.
+  // The pieces that the till gave as change on each recent day, in any order. A new till needs no
+  // days if its floor has at least one piece. For a till that will be closed, pass one day of zeros
+  // and no floor.
   recent_days: [Cash],
 
   // The least that the till's minimum can be, however little change it gave. It's zero if it isn't
@@ -67,10 +68,14 @@ pub spec fn is_within(cash: Cash, least: Int) -> Bool {
   every denomination: Denomination { least <= cash.count(denomination) <= max_count }
 }
 
+pub spec fn has_a_piece(cash: Cash) -> Bool {
+  any denomination: Denomination { cash.count(denomination) > 0 }
+}
+
 pub spec fn Till.is_valid(self) -> Bool {
   is_within(@counted, 0)
     and is_within(@floor, 0)
-    and @recent_days.size > 0
+    and (@recent_days.size > 0 or has_a_piece(@floor))
     and every day in @recent_days { is_within(day, 0) }
 }
 
@@ -91,8 +96,10 @@ pub spec fn Till.has_first(self, problem: Problem, till: Int) -> Bool {
     :bad_till_count(at) => at.till == till and is_first_outside(@counted, 0, at.denomination)
     :bad_floor(at) =>
       at.till == till and is_within(@counted, 0) and is_first_outside(@floor, 0, at.denomination)
-    :no_recent_days(at) =>
-      at == till and is_within(@counted, 0) and is_within(@floor, 0) and @recent_days.size == 0
+    :no_recent_days(at) => at == till
+      and is_within(@counted, 0)
+      and @recent_days.size == 0
+      and every d: Denomination { @floor.count(d) == 0 }
     :bad_use(at) => at.till == till
       and is_within(@counted, 0)
       and is_within(@floor, 0)
@@ -140,7 +147,9 @@ fn Till.validate(self, till: Size) fails Problem {
   }
 
   // With nothing to go by, the till would be emptied and open with no change.
-  if @recent_days.is_empty() { fail :no_recent_days(till) }
+  if @recent_days.is_empty() and @floor.pieces.all(count => count == 0) {
+    fail :no_recent_days(till)
+  }
 
   for day, used in @recent_days {
     if first_outside(used, 0) is some(denomination) {

@@ -37,8 +37,13 @@ test "a bag has to hold something" {
   expect validate_with(quiet, no_cash, bag_sizes) fails :bad_bag_size(:r20)
 }
 
-test "a till with no recent days is refused" {
+test "a till with no recent days and no floor is refused" {
   expect validate_with(Till { counted: no_cash, recent_days: [] }) fails :no_recent_days(1)
+}
+
+test "a till needs no recent days if its floor has one piece of anything" {
+  floor = cash_of([(each(Denomination.all), 1)])
+  expect validate_with(Till { counted: no_cash, recent_days: [], floor }) succeeds
 }
 
 test "the largest numbers are accepted" {
