@@ -9,10 +9,15 @@ import /shop { Shop, Till }
 const first_note = 6
 
 // A shop's numbers, in a form that owns its recent days. The last drawer is the safe.
-data Evening { drawers: List<Cash>, days: List<List<Cash>>, bag_sizes: Cash }
+data Evening { drawers: List<Cash>, days: List<List<Cash>>, floors: List<Cash>, bag_sizes: Cash }
 
 fn Evening.plan(self) -> Plan {
-  tills = List.filled_by(@days.size, i => Till { counted: @drawers[i], recent_days: @days[i] })
+  tills = List.filled_by(@days.size, i => Till {
+    counted: @drawers[i],
+    recent_days: @days[i],
+    floor: @floors[i],
+  })
+
   cashup.plan(Shop { tills, safe: @drawers[@days.size], bag_sizes: @bag_sizes })
 }
 
@@ -28,13 +33,23 @@ fn random_evening(seed: u32) -> Evening {
   scale = [1, 4, 300, 1_000_000_000][rng.below(4)]
   till_count = rng.below(9)
 
-  var evening = Evening { drawers: [], days: [], bag_sizes: random_cash(edit rng, 1, scale) }
+  bag_sizes = random_cash(edit rng, 1, scale)
+  var evening = Evening { drawers: [], days: [], floors: [], bag_sizes }
   for _ in 0..=till_count { evening.drawers.push(random_cash(edit rng, 0, scale)) }
+
+  // Half of the shops have no floors. In the rest, some tills are new, and have only a floor.
+  has_floors = rng.below(2) == 0
   for _ in 0..till_count {
+    highest_floor = if has_floors { scale / (1 + rng.below(4)) } else { 0 }
+    floor = random_cash(edit rng, 0, highest_floor)
+    is_new = floor.pieces.sum() > 0 and rng.below(4) == 0
+
     var days = List<Cash>()
     busiest = scale / (1 + rng.below(4))
-    for _ in 0..=rng.below(3) { days.push(random_cash(edit rng, 0, busiest)) }
+    day_count = if is_new { 0 } else { 1 + rng.below(3) }
+    for _ in 0..day_count { days.push(random_cash(edit rng, 0, busiest)) }
     evening.days.push(days)
+    evening.floors.push(floor)
   }
 
   evening
@@ -78,8 +93,8 @@ test "the amounts are the ones that README.md describes" (seed: u32) {
   plan = evening.plan()
 
   for d in 0..11 {
-    minimums =
-      evening.days.map(days => days.map(day => day.pieces[d]).max() else panic("it has a day"))
+    busiest = evening.days.map(days => days.map(day => day.pieces[d]).max() else 0)
+    minimums = List.filled_by(busiest.size, i => max(evening.floors[i].pieces[d], busiest[i]))
     floats = plan.floats.map(float => float.cash.pieces[d])
     (needed, total) = (minimums.sum(), evening.drawers.sum(cash => cash.pieces[d]))
     bag = evening.bag_sizes.pieces[d]
@@ -115,6 +130,13 @@ test "counting again after the moves finds nothing more to do" (seed: u32) {
 
   again = Evening { ..evening, drawers }.plan()
   expect again.moves.is_empty() and again.order == plan.order
+}
+
+test "a floor gives the same plan as one more day of that much change" (seed: u32) {
+  evening = random_evening(seed)
+  days = List.filled_by(evening.days.size, i => evening.days[i] + [evening.floors[i]])
+  floors = List.filled(days.size, Cash { pieces: [0; 11] })
+  expect Evening { ..evening, days, floors }.plan() == evening.plan()
 }
 
 test "the moves go by source, then destination, then denomination, with no repeats" (seed: u32) {

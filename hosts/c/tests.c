@@ -78,12 +78,27 @@ static void expect_fair_and_bagged(const cashup_Plan *plan) {
   }
 }
 
-static void test_random_shop(size_t till_count, int64_t most_counted, int64_t most_used) {
+static void expect_minimums(const cashup_Shop *shop, const cashup_Plan *plan) {
+  for (size_t i = 0; i < shop->tills.size; i++) {
+    const cashup_Till *till = &shop->tills.data[i];
+    for (int d = 0; d < cashup_denomination_count; d++) {
+      int64_t largest = till->floor.pieces.data[d];
+      for (size_t day = 0; day < till->recent_days.size; day++) {
+        int64_t used = till->recent_days.data[day].pieces.data[d];
+        if (used > largest) largest = used;
+      }
+      EXPECT(plan->floats.data[i].minimum.pieces.data[d] == largest);
+    }
+  }
+}
+
+static void test_random_shop(size_t till_count, int64_t most_counted, int64_t most_used, bool has_floors) {
   cashup_Till *tills = zeroed(till_count, sizeof *tills);
   cashup_Cash *days = zeroed(till_count * DAYS, sizeof *days);
   for (size_t i = 0; i < till_count * DAYS; i++) days[i] = random_cash(most_used);
   for (size_t i = 0; i < till_count; i++) {
     tills[i] = (cashup_Till){.counted = random_cash(most_counted), .recent_days = {&days[i * DAYS], DAYS}};
+    if (has_floors) tills[i].floor = random_cash(most_used);
   }
 
   cashup_Shop shop = {.tills = {tills, till_count}, .safe = random_cash(most_counted), .bag_sizes = bag_sizes};
@@ -91,6 +106,7 @@ static void test_random_shop(size_t till_count, int64_t most_counted, int64_t mo
   EXPECT(made.kind == cashup_PlanOrProblem_ok);
   expect_moves_reach_plan(&shop, &made.ok);
   expect_fair_and_bagged(&made.ok);
+  expect_minimums(&shop, &made.ok);
 
   cashup_drop_Plan(&made.ok);
   free(days);
@@ -125,6 +141,22 @@ static void test_refusals(void) {
   cashup_Text reason = cashup_describe(&made.failed);
   EXPECT(reason.size == strlen(expected) && memcmp(reason.data, expected, reason.size) == 0);
   cashup_drop_Text(&reason);
+}
+
+static void test_new_till(void) {
+  cashup_Till till = {.recent_days = {NULL, 0}, .floor.pieces.data[cashup_Denomination_r5] = 10};
+  cashup_Shop shop = {.tills = {&till, 1}, .bag_sizes = bag_sizes};
+  shop.safe.pieces.data[cashup_Denomination_r5] = 25;
+
+  cashup_PlanOrProblem made = cashup_plan(&shop);
+  EXPECT(made.kind == cashup_PlanOrProblem_ok);
+  EXPECT(memcmp(&made.ok.floats.data[0].cash, &till.floor, sizeof till.floor) == 0);
+  cashup_drop_Plan(&made.ok);
+
+  till.floor.pieces.data[cashup_Denomination_r5] = cashup_max_count + 1;
+  made = cashup_plan(&shop);
+  EXPECT(made.kind == cashup_PlanOrProblem_failed && made.failed.kind == cashup_Problem_bad_floor);
+  EXPECT(made.failed.bad_floor.till == 0 && made.failed.bad_floor.denomination == cashup_Denomination_r5);
 }
 
 static void test_unknown_cases(void) {
@@ -173,13 +205,17 @@ static void test_memory(void) {
 int main(int argc, char **argv) {
   test_no_tills();
   test_refusals();
+  test_new_till();
   test_unknown_cases();
   test_memory();
-  for (int i = 0; i < 2000; i++) test_random_shop(1 + i % 30, 200, 1 + i % 170);
 
-  // The largest counts, first with plenty of everything and then with a shortage.
   size_t till_count = argc > 1 ? strtoul(argv[1], NULL, 10) : 50000;
-  test_random_shop(till_count, cashup_max_count, cashup_max_count / 3);
-  test_random_shop(till_count, cashup_max_count, cashup_max_count);
+  for (int has_floors = 0; has_floors <= 1; has_floors++) {
+    for (int i = 0; i < 2000; i++) test_random_shop(1 + i % 30, 200, 1 + i % 170, has_floors);
+
+    // The largest counts, first with plenty of everything and then with a shortage.
+    test_random_shop(till_count, cashup_max_count, cashup_max_count / 3, has_floors);
+    test_random_shop(till_count, cashup_max_count, cashup_max_count, has_floors);
+  }
   return EXIT_SUCCESS;
 }
