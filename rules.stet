@@ -20,6 +20,7 @@ spec fn keeps_the_rules(shop: Shop, plan: Plan, d: Denomination) -> Bool {
     and floats_are_in_bounds(shop, plan, d)
     and banks_the_surplus(shop, plan, d)
     and keeps_no_idle_cash(shop, plan, d)
+    and recovers_from_a_shortage(shop, plan, d)
     and disturbs_little(shop, plan, d)
     and uses_the_safe_first(shop, plan, d)
     and changes_fewest_tills(shop, plan, d)
@@ -175,6 +176,15 @@ spec fn banks_the_surplus(shop: Shop, plan: Plan, d: Denomination) -> Bool {
 // the bank, and the shop never keeps more of any note than three times the minimums.
 spec fn keeps_no_idle_cash(shop: Shop, plan: Plan, d: Denomination) -> Bool {
   d.cents <= 500 or in_shop(shop, d) - plan.deposit.count(d) <= 3 * sum_of_minimums(plan, d)
+}
+
+// What a long shortage could do. However little change the tills gave, none opens below its floor
+// while there's some in the safe or the deposit, and the order brings the shop to twice the floors.
+spec fn recovers_from_a_shortage(shop: Shop, plan: Plan, d: Denomination) -> Bool {
+  once_delivered = in_shop(shop, d) - plan.deposit.count(d) + plan.order.count(d)
+  once_delivered >= 2 * shop.tills.sum(till => till.floor.count(d))
+    and (plan.safe.count(d) + plan.deposit.count(d) == 0
+      or every i, till in shop.tills { plan.floats[i].cash.count(d) >= till.floor.count(d) })
 }
 
 spec fn floats_of(plan: Plan, d: Denomination) -> List<Int> {

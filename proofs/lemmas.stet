@@ -24,6 +24,7 @@ proof fn amounts_follow(shop: Shop, plan: Plan, d: Denomination, divided: Divisi
   claim floats_are_in_bounds(shop, plan, d)
   claim banks_the_surplus(shop, plan, d)
   claim keeps_no_idle_cash(shop, plan, d)
+  claim recovers_from_a_shortage(shop, plan, d)
 
   prove plan.floats.sum(float => float.minimum.count(d)) == divided.minimums.sum()
 }
