@@ -24,6 +24,8 @@ int main(void) {
   cashup_Till till = {
     .counted.pieces.data = {[cashup_Denomination_r5] = 4, [cashup_Denomination_r200] = 12},
     .recent_days = {&change_given, 1},
+    // Its minimum is at least 40 R5 coins, however few it gave. A floor that isn't set is zero.
+    .floor.pieces.data[cashup_Denomination_r5] = 40,
   };
   cashup_Shop shop = {
     .tills = {&till, 1},
@@ -39,7 +41,7 @@ int main(void) {
     return 1;
   }
 
-  // This prints "2 moves, and order 20 R5 coins".
+  // This prints "2 moves, and order 40 R5 coins".
   long long order = made.ok.order.pieces.data[cashup_Denomination_r5];
   printf("%zu moves, and order %lld R5 coins\n", made.ok.moves.size, order);
   cashup_drop_Plan(&made.ok);
@@ -49,16 +51,24 @@ int main(void) {
 out/cashup.h describes each field. `cashup_value_in_cents` totals a Cash for the cash book, and
 `cashup_label` names a denomination.
 
-A shop is refused if a count or a day's use is negative, a bag size is below 1, any of those is over
-a billion, or a till has no recent days. Running out of memory ends the process, unless you make the
-call inside `cashup_TRY` (see out/cashup_rt.h). So does passing over a billion tills, or a
-denomination or a problem that isn't one of the header's.
+A till can't give change that it doesn't have, so a shortage makes its days look quiet, and too
+little is then ordered. A floor stops its minimum from falling with them. Where a till ran out, it's
+also best to pass the change that it should have given, if you know that.
+
+For a new till, pass a floor and no days. For a closed till, pass one day of zeros and no floor. If
+you fill in a `cashup_Till` a field at a time, zero it first, so that its floor is zero.
+
+A shop is refused if a count, a floor or a day's use is negative, a bag size is below 1, any of
+those is over a billion, or a till has no recent days and a floor of all zeros. Running out of
+memory ends the process, unless you make the call inside `cashup_TRY` (see out/cashup_rt.h). So does
+passing over a billion tills, or a denomination or a problem that isn't one of the header's.
 
 ## How it decides
 
 Each denomination is decided by itself.
 
-- **Minimum.** A till's minimum is the most that it gave as change on any one of its recent days.
+- **Minimum.** A till's minimum is the larger of its floor and the most that it gave as change on
+  any one of its recent days.
 - **Floats.** A till is topped up to its minimum, or skimmed to twice that. In between it's left
   alone, unless another till needs the pieces and the safe has run out.
 - **Shortage.** If the shop can't meet every minimum, the tills get all that there is. Each gets its
@@ -87,14 +97,18 @@ mostly in rules.stet and float_rules.stet.
 **Amounts**
 - Every counted note and coin ends up in exactly one till, the safe or the deposit.
 - Deposited coins come in full bags.
-- Each minimum is the till's busiest recent day. While any till is below its minimum of a
-  denomination, no till is above its own, and none of it is in the safe or the deposit.
+- Each minimum is exactly the larger of the till's floor and its busiest recent day.
+- While any till is below its minimum of a denomination, no till is above its own, and none of it is
+  in the safe or the deposit.
 - If the shop can meet every minimum, each till gets from its minimum to twice that. If it can't,
   each gets from its share, rounded down, to its minimum.
 - The deposit never cuts into the safe's reserve, and leaves no note and no full bag of coins above
-  it. So the shop keeps at most three times the minimums of any note, and none that no till gives out.
+  it. So the shop keeps at most three times the minimums of any note, and none of one whose
+  minimums are all zero.
 - The order is the fewest full bags that bring what the shop keeps up to twice the minimums, and
   nothing is both ordered and deposited.
+- However little change the tills gave, none opens below its floor while there's some in the safe or
+  the deposit, and the order brings the shop to at least twice the floors.
 
 **Which tills change**
 - While any of a denomination is left for the safe or the deposit, each till is topped up to just its
@@ -131,6 +145,7 @@ It's also proved that:
 - That a place with some to give is paired with one that lacks just that many, which saves a move.
 - The order of the trips, and of the denominations in each.
 - A refusal's wording, and the labels.
+- That a floor that isn't set is zero.
 - The C interface and the demo, by test/hosts.sh. Its largest shop has 50,000 tills, and takes well
   under a second. It also tests that a dropped plan leaks nothing, and that `cashup_TRY` survives
   running out of memory.
