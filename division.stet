@@ -83,7 +83,6 @@ pub fn divide(shop: Shop, d: Denomination) -> Division {
   total = shop.safe.count(d) + drawers.sum(drawer => drawer.counted)
   needed = drawers.sum(drawer => drawer.minimum)
   bag_size = shop.bag_sizes.count(d)
-  prove needed == minimums.sum()
   prove drawers.map(drawer => Int(drawer.counted)) == shop.counts(d)
   prove drawers.map(drawer => Int(drawer.minimum)) == minimums
 

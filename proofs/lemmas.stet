@@ -110,10 +110,12 @@ proof fn moves_follow(shop: Shop, plan: Plan, d: Denomination, divided: Division
     only_gives_or_takes(changes, list, place)
   }
 
+  // So each place gains or loses just the difference between its count and its plan.
   prove every place: Place {
     changes.at(place) == planned_at(plan, place, d) - counted_at(shop, place, d)
   }
 
+  // No place is planned to hold less than nothing, so none gives more than was counted there.
   prove every place: Place {
     planned_at(plan, place, d) >= 0 and counted_at(shop, place, d) >= 0
   }
