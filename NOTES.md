@@ -5,7 +5,9 @@ None.
 
 ## Rules that must always hold
 A till's minimum of a denomination is exactly the larger of its floor and its busiest recent day.
-That's the minimum that the plan reports, and that all of these rules use.
+That's the minimum that the plan reports, and that all of these rules use. "The minimums" is their
+sum over the tills. Days are counted in closings, and day 1 is tomorrow. A denomination's wait is
+the latest day on which tonight's order can be due, and is 1 if it's zero or isn't set.
 
 1. Every note and coin that we counted ends up in exactly one till, the safe or the deposit.
 2. The coins that we deposit come in full bags.
@@ -15,18 +17,33 @@ That's the minimum that the plan reports, and that all of these rules use.
    place ends up with what the plan says.
 6. No note or coin is moved twice, and a denomination takes fewer moves than there are places whose
    count of it changes.
-7. We order enough change, in full bags, and never order what we're depositing.
+7. We order the fewest full bags that bring what the shop keeps, plus the deliveries due within the
+   wait, up to the minimums times one more than the wait. We never order what we're depositing.
 8. Each till starts with from its minimum to twice that. If the shop has too little for that, each
    gets at least its share in proportion to the minimums, rounded down, and at most its minimum.
-9. We never bank the safe's reserve, which is the tills' minimums again. We bank every note and
+9. We never bank the safe's reserve, which is the minimums times the wait. We bank every note and
    every full bag of coins that the safe would have above it.
 10. A till that's within rule 8's bounds is left alone, and one that isn't goes to the nearer bound.
     The only exceptions are to give to another till once the safe has run out, and to take the last
     pieces of a scarce denomination.
 11. No other plan that keeps rules 1, 4 and 8 changes fewer tills' counts of a denomination.
+12. Change on its way is never treated as cash in hand. Whatever deliveries are passed, the floats,
+    the safe, the deposit and the moves are the same.
+13. Nothing is ordered twice. If we add tonight's order to the deliveries, due within the wait, and
+    plan again, nothing is ordered.
+14. The wait changes no minimum and no float.
+15. By the end of day N, the shop may need N times the minimums. It has what it keeps tonight, plus
+    the deliveries due before day N, and not tonight's order. The gap is the most that it lacks on
+    any day from 1 to the wait, and comes with the first of those days on which it lacks any. Both
+    are zero if it never does. The gap changes nothing else in the plan.
 
 ## Other rules
 - A floor is from 0 to a billion pieces of each denomination, and is zero if it isn't set.
+- A wait is from 0 to 7. A delivery has from 0 to a billion pieces of each denomination, and a due
+  day from 1 to a billion. One with no pieces is accepted, but still needs a due day.
+- A delivery that's due on the wait's last day counts toward the order, and a later one doesn't.
+- An order can be over a billion pieces. It then has to be passed back as several deliveries.
+- There may be a billion deliveries, in any order. Passing more stops the call, as it does for tills.
 - A till with no recent days is accepted if its floor has at least one piece, and otherwise refused.
 - A till keeps none of a denomination if its floor of it is zero and it gave none as change on any
   recent day. So a new till with no days gets only the denominations that its floor has.
@@ -44,6 +61,7 @@ That's the minimum that the plan reports, and that all of these rules use.
 - A place that has some to give is paired with one that lacks just that many, if one is free.
 - Moves are listed by where they come from and then where they go: the tills in order, the safe and
   then the deposit. Within a trip, they go from the smallest denomination up.
-- A refusal names only the first problem, going through the tills, the safe and then the bag sizes.
-  In a till, it's the count, the floor and then the days. Tills and days go in the order that they
-  were passed, and denominations from the smallest up.
+- A refusal names only the first problem, going through the tills, the safe, the bag sizes, the
+  waits and then the deliveries. In a till, it's the count, the floor and then the days. In a
+  delivery, it's the counts and then the due day. Tills, days and deliveries go in the order that
+  they were passed, and denominations from the smallest up.
