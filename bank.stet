@@ -3,6 +3,7 @@
 must not panic
 
 import ./cash { max_count, max_tills }
+import ./shop { Wait }
 
 pub type BagSize = Int where 1 <= it <= max_count
 
@@ -10,28 +11,35 @@ pub type BagSize = Int where 1 <= it <= max_count
 pub type Total = Int where 0 <= it <= max_count * (max_tills + 1)
 
 // Returns how much to deposit out of `left_over`, which is what the floats didn't take. `needed` is
-// the sum of the tills' minimums, and the safe keeps that much again as a reserve.
-pub fn deposit(left_over: Total, needed: Total, bag_size: BagSize, is_coin: Bool) -> Total {
+// the sum of the tills' minimums, and the safe keeps that much for each day of the wait as a
+// reserve.
+pub fn deposit(
+  left_over: Total,
+  needed: Total,
+  wait: Wait,
+  bag_size: BagSize,
+  is_coin: Bool,
+) -> Total {
   // It never dips into the reserve, and takes all that it can above it.
-  claim result == 0 or left_over - result >= needed
+  claim result == 0 or left_over - result >= wait * needed
   claim if is_coin {
-    result % bag_size == 0 and left_over - result < needed + bag_size
+    result % bag_size == 0 and left_over - result < wait * needed + bag_size
   }
 
-  claim if not is_coin { left_over - result <= needed }
+  claim if not is_coin { left_over - result <= wait * needed }
 
-  surplus = max(left_over - needed, 0)
+  surplus = max(left_over - wait * needed, 0)
   if is_coin { surplus / bag_size * bag_size } else { surplus }
 }
 
 // Returns how many pieces to order, so that the shop has the tills' minimums and the safe's
 // reserve.
-pub fn order(in_shop: Total, needed: Total, bag_size: BagSize) -> Int {
+pub fn order(in_shop: Total, needed: Total, wait: Wait, bag_size: BagSize) -> Int {
   // It's the fewest full bags that are enough.
   claim result >= 0 and result % bag_size == 0
-  claim in_shop + result >= 2 * needed
-  claim result == 0 or in_shop + result - bag_size < 2 * needed
+  claim in_shop + result >= (wait + 1) * needed
+  claim result == 0 or in_shop + result - bag_size < (wait + 1) * needed
 
-  shortfall = max(2 * needed - in_shop, 0)
+  shortfall = max((wait + 1) * needed - in_shop, 0)
   shortfall.ceil_div(bag_size) * bag_size
 }

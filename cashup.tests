@@ -1,4 +1,4 @@
-import ./helpers { cash_of, no_cash, usual_bags }
+import ./helpers { cash_of, no_cash, r5s, usual_bags }
 import ./shop { CountAt, Till, UseAt }
 
 // Two tills on an evening with plenty of large notes and 10c coins, and too few R5 coins.
@@ -90,8 +90,6 @@ test "in a till, a refusal names the count before the days, and the smallest den
   expect refusal([Till { counted: no_cash, recent_days: days }], no_cash)
     == :bad_use(UseAt { till: 0, day: 1, denomination: :r100 })
 }
-
-fn r5s(count: Int) -> Cash { cash_of([(:r5, count)]) }
 
 test "a floor keeps a till that had no R5s to give from having them all banked" {
   days = [no_cash, no_cash]

@@ -24,6 +24,7 @@ pub spec fn Division.is_right_for(self, shop: Shop, d: Denomination) -> Bool {
   total = shop.safe.count(d) + shop.tills.sum(till => till.counted.count(d))
   needed = @minimums.sum()
   bag_size = shop.bag_sizes.count(d)
+  wait = shop.wait(d)
 
   @minimums.size == shop.tills.size
     and @floats.size == shop.tills.size
@@ -40,11 +41,11 @@ pub spec fn Division.is_right_for(self, shop: Shop, d: Denomination) -> Bool {
     and (total >= needed
       or every i, float in @floats { (float + 1) * needed > @minimums[i] * total })
     and (total >= needed or @safe + @deposit == 0)
-    and (@deposit == 0 or @safe >= needed)
-    and @safe < needed + (if d.is_coin { bag_size } else { 1 })
+    and (@deposit == 0 or @safe >= wait * needed)
+    and @safe < wait * needed + (if d.is_coin { bag_size } else { 1 })
     and @order % bag_size == 0
-    and total - @deposit + @order >= 2 * needed
-    and (@order == 0 or (@deposit == 0 and total + @order - bag_size < 2 * needed))
+    and total - @deposit + @order >= (wait + 1) * needed
+    and (@order == 0 or (@deposit == 0 and total + @order - bag_size < (wait + 1) * needed))
     and (every move in @moves { move.denomination == d })
 }
 
@@ -83,13 +84,14 @@ pub fn divide(shop: Shop, d: Denomination) -> Division {
   total = shop.safe.count(d) + drawers.sum(drawer => drawer.counted)
   needed = drawers.sum(drawer => drawer.minimum)
   bag_size = shop.bag_sizes.count(d)
+  wait = shop.wait(d)
   prove drawers.map(drawer => Int(drawer.counted)) == shop.counts(d)
   prove drawers.map(drawer => Int(drawer.minimum)) == minimums
 
   made_up = floats.make_up(drawers, shop.safe.count(d))
   left_over = total - made_up.sum()
-  deposit = bank.deposit(left_over, needed, bag_size, d.is_coin)
-  order = bank.order(total, needed, bag_size)
+  deposit = bank.deposit(left_over, needed, wait, bag_size, d.is_coin)
+  order = bank.order(total, needed, wait, bag_size)
   safe = left_over - deposit
 
   changes = Changes {

@@ -5,7 +5,7 @@ part of cashup
 
 // The other claims take their limits from the code, so they'd still hold if a slip lowered one and
 // turned good shops away. These are the limits that README.md promises.
-claim max_count == 1_000_000_000 and max_tills == 1_000_000_000
+claim max_count == 1_000_000_000 and max_tills == 1_000_000_000 and shop.max_wait == 7
 
 spec fn keeps_the_rules(shop: Shop, plan: Plan, d: Denomination) -> Bool {
   has_minimums(shop, plan, d)
@@ -128,11 +128,15 @@ spec fn moves_are_few(shop: Shop, plan: Plan, d: Denomination) -> Bool {
     and (list.size == 0 or list.size < changing)
 }
 
-// Rule 7. Once the order arrives, the shop has twice the minimums.
+spec fn wait_for(shop: Shop, d: Denomination) -> Int {
+  if shop.waits[Int(d)] == 0 { 1 } else { shop.waits[Int(d)] }
+}
+
+// Rule 7. With the order, the shop has the minimums for each day of the wait, and the day after.
 spec fn orders_enough(shop: Shop, plan: Plan, d: Denomination) -> Bool {
   order = plan.order.count(d)
   kept = plan.floats.sum(float => float.cash.count(d)) + plan.safe.count(d)
-  wanted = 2 * plan.floats.sum(float => float.minimum.count(d))
+  wanted = (wait_for(shop, d) + 1) * plan.floats.sum(float => float.minimum.count(d))
   order >= 0
     and order % shop.bag_sizes.count(d) == 0
     and kept + order >= wanted
@@ -166,23 +170,26 @@ spec fn floats_are_in_bounds(shop: Shop, plan: Plan, d: Denomination) -> Bool {
 // Rule 9. Above its reserve, the safe has too little to bank: no note, and less than a bag of
 // coins.
 spec fn banks_the_surplus(shop: Shop, plan: Plan, d: Denomination) -> Bool {
-  reserve = sum_of_minimums(plan, d)
+  reserve = wait_for(shop, d) * sum_of_minimums(plan, d)
   smallest_deposit = if d.cents > 500 { 1 } else { shop.bag_sizes.count(d) }
   (plan.deposit.count(d) == 0 or plan.safe.count(d) >= reserve)
     and plan.safe.count(d) < reserve + smallest_deposit
 }
 
 // What a robbery could take. A note that no till has a minimum of, as with the R200, all goes to
-// the bank, and the shop never keeps more of any note than three times the minimums.
+// the bank, and the shop never keeps more of any note than the minimums times two more than
+// the wait.
 spec fn keeps_no_idle_cash(shop: Shop, plan: Plan, d: Denomination) -> Bool {
-  d.cents <= 500 or in_shop(shop, d) - plan.deposit.count(d) <= 3 * sum_of_minimums(plan, d)
+  most = (wait_for(shop, d) + 2) * sum_of_minimums(plan, d)
+  d.cents <= 500 or in_shop(shop, d) - plan.deposit.count(d) <= most
 }
 
 // What a long shortage could do. However little change the tills gave, none opens below its floor
-// while there's some in the safe or the deposit, and the order brings the shop to twice the floors.
+// while there's some in the safe or the deposit, and the order brings the shop to the floors
+// times one more than the wait.
 spec fn recovers_from_a_shortage(shop: Shop, plan: Plan, d: Denomination) -> Bool {
   once_delivered = in_shop(shop, d) - plan.deposit.count(d) + plan.order.count(d)
-  once_delivered >= 2 * shop.tills.sum(till => till.floor.count(d))
+  once_delivered >= (wait_for(shop, d) + 1) * shop.tills.sum(till => till.floor.count(d))
     and (plan.safe.count(d) + plan.deposit.count(d) == 0
       or every i, till in shop.tills { plan.floats[i].cash.count(d) >= till.floor.count(d) })
 }

@@ -4,6 +4,11 @@ must not panic
 
 import ./cash { Cash, Count, Denomination, denomination_count, max_count }
 
+// The most days that an order can take to come.
+export const max_wait = 7
+
+pub type Wait = Int where 1 <= it <= max_wait
+
 pub data Till {
   // What's in the drawer at closing time.
   counted: Cash,
@@ -27,6 +32,10 @@ pub data Shop {
   // The pieces in one of the bank's bags of coins or bundles of notes. Use 1 for a note that the
   // bank supplies loose.
   bag_sizes: Cash,
+
+  // For each denomination, the latest day on which tonight's order can be due, up to max_wait. Days
+  // are counted in closings, and day 1 is tomorrow. A wait that's zero or isn't set is 1.
+  waits: [Int; denomination_count] = [0; denomination_count],
 }
 
 // Where a bad number is. Tills and days are indexes into what the caller passed, so they start
@@ -35,7 +44,8 @@ pub data CountAt { till: Size, denomination: Denomination }
 pub data UseAt { till: Size, day: Size, denomination: Denomination }
 
 // Why no plan was made. A count, a floor or a day's use has to be from 0 to max_count, and a bag
-// size from 1. New cases go last, so that the others keep their numbers in C.
+// size from 1. A wait has to be from 0 to max_wait. New cases go last, so that the others keep
+// their numbers in C.
 pub type Problem =
   | bad_till_count(CountAt)
   | bad_use(UseAt)
@@ -43,6 +53,7 @@ pub type Problem =
   | bad_safe_count(Denomination)
   | bad_bag_size(Denomination)
   | bad_floor(CountAt)
+  | bad_wait(Denomination)
 
 // Returns a line to show the clerk. It numbers the tills and the days from 1.
 export fn describe(problem: Problem) -> Text {
@@ -56,6 +67,7 @@ export fn describe(problem: Problem) -> Text {
     :bad_safe_count(denomination) => "the safe's count of {denomination.label} {allowed}"
     :bad_bag_size(denomination) =>
       "the bag size for {denomination.label} has to be from 1 to {max_count}"
+    :bad_wait(denomination) => "the wait for {denomination.label} has to be from 0 to {max_wait}"
   }
 }
 
@@ -79,8 +91,13 @@ pub spec fn Till.is_valid(self) -> Bool {
     and every day in @recent_days { is_within(day, 0) }
 }
 
+pub spec fn Shop.has_valid_wait(self, d: Denomination) -> Bool { 0 <= @waits[Int(d)] <= max_wait }
+
 pub spec fn Shop.is_valid(self) -> Bool {
-  is_within(@safe, 0) and is_within(@bag_sizes, 1) and every till in @tills { till.is_valid() }
+  (every till in @tills { till.is_valid() })
+    and is_within(@safe, 0)
+    and is_within(@bag_sizes, 1)
+    and every d: Denomination { @has_valid_wait(d) }
 }
 
 // The denomination's number is out of range, and no smaller denomination's is.
@@ -106,14 +123,15 @@ pub spec fn Till.has_first(self, problem: Problem, till: Int) -> Bool {
       and at.day < @recent_days.size
       and (every day in 0..at.day { is_within(@recent_days[day], 0) })
       and is_first_outside(@recent_days[at.day], 0, at.denomination)
-    :bad_safe_count(_) | :bad_bag_size(_) => false
+    :bad_safe_count(_) | :bad_bag_size(_) | :bad_wait(_) => false
   }
 }
 
-// The shop has this problem, and no earlier one. The tills come first, then the safe, and then the
-// bag sizes.
+// The shop has this problem, and no earlier one. The tills come first, then the safe, the bag sizes
+// and the waits.
 pub spec fn Shop.has_first(self, problem: Problem) -> Bool {
   are_tills_valid = every till in @tills { till.is_valid() }
+  is_cash_valid = are_tills_valid and is_within(@safe, 0) and is_within(@bag_sizes, 1)
   match problem {
     :bad_till_count(_) | :bad_floor(_) | :no_recent_days(_) | :bad_use(_) => any i, till in @tills {
       till.has_first(problem, i) and every earlier in 0..i { @tills[earlier].is_valid() }
@@ -121,6 +139,9 @@ pub spec fn Shop.has_first(self, problem: Problem) -> Bool {
     :bad_safe_count(d) => are_tills_valid and is_first_outside(@safe, 0, d)
     :bad_bag_size(d) =>
       are_tills_valid and is_within(@safe, 0) and is_first_outside(@bag_sizes, 1, d)
+    :bad_wait(named) => is_cash_valid
+      and not @has_valid_wait(named)
+      and every d: Denomination { d.cents >= named.cents or @has_valid_wait(d) }
   }
 }
 
@@ -132,6 +153,9 @@ pub fn Shop.validate(self) fails Problem {
   for index, till in @tills { till.validate(index) }
   if first_outside(@safe, 0) is some(denomination) { fail :bad_safe_count(denomination) }
   if first_outside(@bag_sizes, 1) is some(denomination) { fail :bad_bag_size(denomination) }
+  for denomination in Denomination.all {
+    if not 0 <= @waits[Int(denomination)] <= max_wait { fail :bad_wait(denomination) }
+  }
 }
 
 fn Till.validate(self, till: Size) fails Problem {
@@ -177,3 +201,6 @@ pub fn Till.minimum(self, denomination: Denomination) -> Int {
   for day in @recent_days { most = max(most, day.count(denomination)) }
   most
 }
+
+// A caller that sets no wait gets its order by tomorrow's count.
+pub fn Shop.wait(self, denomination: Denomination) -> Int { max(@waits[Int(denomination)], 1) }

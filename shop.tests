@@ -1,4 +1,4 @@
-import ./helpers { cash_of, no_cash, usual_bags }
+import ./helpers { cash_of, days_of, no_cash, usual_bags }
 
 const quiet_day = [no_cash]
 
@@ -37,6 +37,15 @@ test "a bag has to hold something" {
   expect validate_with(quiet, no_cash, bag_sizes) fails :bad_bag_size(:r20)
 }
 
+test "a wait has to be from 0 to 7" {
+  d = each(Denomination.all)
+  empty = Shop { tills: [], safe: no_cash, bag_sizes: usual_bags }
+  expect Shop { ..empty, waits: days_of([(d, each(0, 1, 7))]) }.validate() succeeds
+
+  waits = days_of([(d, each(-1, 8, Int.min_value(), Int.max_value()))])
+  expect Shop { ..empty, waits }.validate() fails :bad_wait(d)
+}
+
 test "a till with no recent days and no floor is refused" {
   expect validate_with(Till { counted: no_cash, recent_days: [] }) fails :no_recent_days(1)
 }
@@ -70,9 +79,10 @@ test "each denomination's minimum is the larger of its floor and its busiest day
 
 test describe {
   :bad_till_count(CountAt { till: 0, denomination: :r5 }) => "till 1's count of R5 has to be from 0 to 1000000000"
-  :bad_floor(CountAt { till: 1, denomination: :r5 })      => "till 2's floor of R5 has to be from 0 to 1000000000"
+  :bad_floor(CountAt { till: 1, denomination: :r5 }) => "till 2's floor of R5 has to be from 0 to 1000000000"
   :bad_use(UseAt { till: 1, day: 2, denomination: :c20 }) => "till 2's use of 20c on day 3 has to be from 0 to 1000000000"
-  :no_recent_days(3)                                      => "till 4 has no recent days to base its float on"
-  :bad_safe_count(:r200)                                  => "the safe's count of R200 has to be from 0 to 1000000000"
-  :bad_bag_size(:r1)                                      => "the bag size for R1 has to be from 1 to 1000000000"
+  :no_recent_days(3)                                 => "till 4 has no recent days to base its float on"
+  :bad_safe_count(:r200)                             => "the safe's count of R200 has to be from 0 to 1000000000"
+  :bad_bag_size(:r1)                                 => "the bag size for R1 has to be from 1 to 1000000000"
+  :bad_wait(:r5)                                     => "the wait for R5 has to be from 0 to 7"
 }
