@@ -33,13 +33,15 @@ pub fn deposit(
 }
 
 // Returns how many pieces to order, so that the shop has the tills' minimums and the safe's
-// reserve.
-pub fn order(in_shop: Total, needed: Total, wait: Wait, bag_size: BagSize) -> Int {
+// reserve. `expected` is what it keeps tonight, plus the deliveries that are due within the wait.
+pub fn order(expected: Int, needed: Total, wait: Wait, bag_size: BagSize) -> Int {
+  require expected >= 0
+
   // It's the fewest full bags that are enough.
   claim result >= 0 and result % bag_size == 0
-  claim in_shop + result >= (wait + 1) * needed
-  claim result == 0 or in_shop + result - bag_size < (wait + 1) * needed
+  claim expected + result >= (wait + 1) * needed
+  claim result == 0 or expected + result - bag_size < (wait + 1) * needed
 
-  shortfall = max((wait + 1) * needed - in_shop, 0)
+  shortfall = max((wait + 1) * needed - expected, 0)
   shortfall.ceil_div(bag_size) * bag_size
 }

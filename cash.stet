@@ -17,10 +17,11 @@ pub table Denomination | cents: Int | is_coin: Bool | label: Str {
 
 export const denomination_count = 11
 
-// The largest number that a caller can pass for a count, a floor, a day's use or a bag size.
-// Together with max_tills, it keeps every total within 64 bits.
+// The largest number that a caller can pass for a count, a floor, a day's use, a bag size or a due
+// day. Together with max_tills and max_deliveries, it keeps every total within 64 bits.
 export const max_count = 1_000_000_000
 export const max_tills = 1_000_000_000
+export const max_deliveries = max_tills
 
 pub type Count = Int where 0 <= it <= max_count
 

@@ -5,10 +5,11 @@ part rules, proofs/lemmas
 
 must not panic
 
-import ./cash { Cash, Denomination, denomination_count, max_count, max_tills }
+import ./cash { Cash, Denomination, denomination_count, max_count, max_deliveries, max_tills }
 import ./division { Division }
 import ./float_rules
 import ./moves { Changes, Move, Place }
+import ./outlook { Outlook }
 import ./shop { Problem, Shop }
 
 // A till's starting cash. Where `cash` is below `minimum`, the shop doesn't have enough.
@@ -34,7 +35,7 @@ pub data Plan {
 
 // Makes tomorrow's plan from tonight's counts.
 export fn plan(shop: Shop) -> Plan fails Problem {
-  require shop.tills.size <= max_tills
+  require shop.tills.size <= max_tills, shop.deliveries.size <= max_deliveries
 
   claim terminates
   claim succeeds == shop.is_valid()
@@ -48,6 +49,10 @@ export fn plan(shop: Shop) -> Plan fails Problem {
   shop.validate()
 
   divisions = List.filled_by(denomination_count, i => division.divide(shop, Denomination.all[i]))
+  outlooks = List.filled_by(denomination_count, i => {
+    outlook.look_ahead(shop, Denomination.all[i], divisions[i].kept, divisions[i].needed)
+  })
+
   all_moves = gather_moves(divisions)
   spec unsorted = all_moves
   made = Plan {
@@ -57,7 +62,7 @@ export fn plan(shop: Shop) -> Plan fails Problem {
     }),
     safe: Cash.filled_by(d => divisions[Int(d)].safe),
     deposit: Cash.filled_by(d => divisions[Int(d)].deposit),
-    order: Cash.filled_by(d => divisions[Int(d)].order),
+    order: Cash.filled_by(d => outlooks[Int(d)].order),
     moves: moves.in_working_order(all_moves),
   }
 

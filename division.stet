@@ -1,5 +1,6 @@
 // Divides one denomination among the tills, the safe and the deposit. Each denomination is decided
-// by itself, since one never stands in for another.
+// by itself, since one never stands in for another. Change on its way isn't cash in hand, so
+// nothing here looks at the deliveries.
 
 must not panic
 
@@ -15,9 +16,12 @@ pub data Division {
   floats: List<Int>,
   safe: Int,
   deposit: Int,
-  order: Int,
   changes: Changes,
   moves: List<Move>,
+
+  // The floats and the safe together, and the sum of the minimums.
+  kept: bank.Total,
+  needed: bank.Total,
 }
 
 pub spec fn Division.is_right_for(self, shop: Shop, d: Denomination) -> Bool {
@@ -32,7 +36,6 @@ pub spec fn Division.is_right_for(self, shop: Shop, d: Denomination) -> Bool {
     and (every float in @floats { float >= 0 })
     and @safe >= 0
     and @deposit >= 0
-    and @order >= 0
     and bag_size > 0
     and @floats.sum() + @safe + @deposit == total
     and (not d.is_coin or @deposit % bag_size == 0)
@@ -43,9 +46,8 @@ pub spec fn Division.is_right_for(self, shop: Shop, d: Denomination) -> Bool {
     and (total >= needed or @safe + @deposit == 0)
     and (@deposit == 0 or @safe >= wait * needed)
     and @safe < wait * needed + (if d.is_coin { bag_size } else { 1 })
-    and @order % bag_size == 0
-    and total - @deposit + @order >= (wait + 1) * needed
-    and (@order == 0 or (@deposit == 0 and total + @order - bag_size < (wait + 1) * needed))
+    and @kept == total - @deposit
+    and @needed == needed
     and (every move in @moves { move.denomination == d })
 }
 
@@ -91,7 +93,6 @@ pub fn divide(shop: Shop, d: Denomination) -> Division {
   made_up = floats.make_up(drawers, shop.safe.count(d))
   left_over = total - made_up.sum()
   deposit = bank.deposit(left_over, needed, wait, bag_size, d.is_coin)
-  order = bank.order(total, needed, wait, bag_size)
   safe = left_over - deposit
 
   changes = Changes {
@@ -100,5 +101,14 @@ pub fn divide(shop: Shop, d: Denomination) -> Division {
     deposit,
   }
 
-  Division { minimums, floats: made_up, safe, deposit, order, changes, moves: changes.moves(d) }
+  Division {
+    minimums,
+    floats: made_up,
+    safe,
+    deposit,
+    changes,
+    moves: changes.moves(d),
+    kept: total - deposit,
+    needed,
+  }
 }

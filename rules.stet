@@ -5,7 +5,8 @@ part of cashup
 
 // The other claims take their limits from the code, so they'd still hold if a slip lowered one and
 // turned good shops away. These are the limits that README.md promises.
-claim max_count == 1_000_000_000 and max_tills == 1_000_000_000 and shop.max_wait == 7
+claim max_count == 1_000_000_000 and max_tills == 1_000_000_000
+claim max_deliveries == 1_000_000_000 and shop.max_wait == 7
 
 spec fn keeps_the_rules(shop: Shop, plan: Plan, d: Denomination) -> Bool {
   has_minimums(shop, plan, d)
@@ -132,16 +133,29 @@ spec fn wait_for(shop: Shop, d: Denomination) -> Int {
   if shop.waits[Int(d)] == 0 { 1 } else { shop.waits[Int(d)] }
 }
 
-// Rule 7. With the order, the shop has the minimums for each day of the wait, and the day after.
+spec fn due_before(shop: Shop, d: Denomination, day: Int) -> Int {
+  shop.deliveries.sum(delivery => if delivery.due_day < day { delivery.cash.count(d) } else { 0 })
+}
+
+spec fn due_within_the_wait(shop: Shop, d: Denomination) -> Int {
+  due_before(shop, d, wait_for(shop, d) + 1)
+}
+
+spec fn kept(plan: Plan, d: Denomination) -> Int {
+  plan.floats.sum(float => float.cash.count(d)) + plan.safe.count(d)
+}
+
+// Rule 7. With the deliveries and the order, the shop has the minimums for each day of the wait,
+// and for the day after.
 spec fn orders_enough(shop: Shop, plan: Plan, d: Denomination) -> Bool {
   order = plan.order.count(d)
-  kept = plan.floats.sum(float => float.cash.count(d)) + plan.safe.count(d)
+  expected = kept(plan, d) + due_within_the_wait(shop, d)
   wanted = (wait_for(shop, d) + 1) * plan.floats.sum(float => float.minimum.count(d))
   order >= 0
     and order % shop.bag_sizes.count(d) == 0
-    and kept + order >= wanted
+    and expected + order >= wanted
     and (order == 0 or plan.deposit.count(d) == 0)
-    and (order == 0 or kept + order - shop.bag_sizes.count(d) < wanted)
+    and (order == 0 or expected + order - shop.bag_sizes.count(d) < wanted)
 }
 
 spec fn in_shop(shop: Shop, d: Denomination) -> Int {
@@ -185,10 +199,11 @@ spec fn keeps_no_idle_cash(shop: Shop, plan: Plan, d: Denomination) -> Bool {
 }
 
 // What a long shortage could do. However little change the tills gave, none opens below its floor
-// while there's some in the safe or the deposit, and the order brings the shop to the floors
-// times one more than the wait.
+// while there's some in the safe or the deposit, and the order and the deliveries due within
+// the wait bring the shop to the floors times one more than the wait.
 spec fn recovers_from_a_shortage(shop: Shop, plan: Plan, d: Denomination) -> Bool {
-  once_delivered = in_shop(shop, d) - plan.deposit.count(d) + plan.order.count(d)
+  once_delivered =
+    in_shop(shop, d) - plan.deposit.count(d) + plan.order.count(d) + due_within_the_wait(shop, d)
   once_delivered >= (wait_for(shop, d) + 1) * shop.tills.sum(till => till.floor.count(d))
     and (plan.safe.count(d) + plan.deposit.count(d) == 0
       or every i, till in shop.tills { plan.floats[i].cash.count(d) >= till.floor.count(d) })

@@ -23,6 +23,15 @@ pub data Till {
   floor: Cash = Cash { pieces: [0; denomination_count] },
 }
 
+// Change that's on its way from the bank, and isn't in tonight's counts.
+pub data Delivery {
+  cash: Cash,
+
+  // It's in the safe at this day's closing count, so it first serves the day after. Day 1 is
+  // tomorrow.
+  due_day: Int,
+}
+
 pub data Shop {
   tills: [Till],
 
@@ -36,16 +45,20 @@ pub data Shop {
   // For each denomination, the latest day on which tonight's order can be due, up to max_wait. Days
   // are counted in closings, and day 1 is tomorrow. A wait that's zero or isn't set is 1.
   waits: [Int; denomination_count] = [0; denomination_count],
+
+  // The change that's on its way, in any order. There's none if this isn't set.
+  deliveries: [Delivery] = [],
 }
 
-// Where a bad number is. Tills and days are indexes into what the caller passed, so they start
-// at 0.
+// Where a bad number is. Tills, days and deliveries are indexes into what the caller passed, so
+// they start at 0.
 pub data CountAt { till: Size, denomination: Denomination }
 pub data UseAt { till: Size, day: Size, denomination: Denomination }
+pub data DeliveryAt { delivery: Size, denomination: Denomination }
 
 // Why no plan was made. A count, a floor or a day's use has to be from 0 to max_count, and a bag
-// size from 1. A wait has to be from 0 to max_wait. New cases go last, so that the others keep
-// their numbers in C.
+// size or a due day from 1. A wait has to be from 0 to max_wait. New cases go last, so that the
+// others keep their numbers in C.
 pub type Problem =
   | bad_till_count(CountAt)
   | bad_use(UseAt)
@@ -54,8 +67,10 @@ pub type Problem =
   | bad_bag_size(Denomination)
   | bad_floor(CountAt)
   | bad_wait(Denomination)
+  | bad_delivery_count(DeliveryAt)
+  | bad_due_day(Size)
 
-// Returns a line to show the clerk. It numbers the tills and the days from 1.
+// Returns a line to show the clerk. It numbers the tills, the days and the deliveries from 1.
 export fn describe(problem: Problem) -> Text {
   allowed = "has to be from 0 to {max_count}"
   match problem {
@@ -68,6 +83,9 @@ export fn describe(problem: Problem) -> Text {
     :bad_bag_size(denomination) =>
       "the bag size for {denomination.label} has to be from 1 to {max_count}"
     :bad_wait(denomination) => "the wait for {denomination.label} has to be from 0 to {max_wait}"
+    :bad_delivery_count(at) =>
+      "delivery {at.delivery + 1}'s count of {at.denomination.label} {allowed}"
+    :bad_due_day(delivery) => "delivery {delivery + 1}'s due day has to be from 1 to {max_count}"
   }
 }
 
@@ -91,13 +109,16 @@ pub spec fn Till.is_valid(self) -> Bool {
     and every day in @recent_days { is_within(day, 0) }
 }
 
+pub spec fn Delivery.is_valid(self) -> Bool { is_within(@cash, 0) and 1 <= @due_day <= max_count }
+
 pub spec fn Shop.has_valid_wait(self, d: Denomination) -> Bool { 0 <= @waits[Int(d)] <= max_wait }
 
 pub spec fn Shop.is_valid(self) -> Bool {
   (every till in @tills { till.is_valid() })
     and is_within(@safe, 0)
     and is_within(@bag_sizes, 1)
-    and every d: Denomination { @has_valid_wait(d) }
+    and (every d: Denomination { @has_valid_wait(d) })
+    and every delivery in @deliveries { delivery.is_valid() }
 }
 
 // The denomination's number is out of range, and no smaller denomination's is.
@@ -124,11 +145,22 @@ pub spec fn Till.has_first(self, problem: Problem, till: Int) -> Bool {
       and (every day in 0..at.day { is_within(@recent_days[day], 0) })
       and is_first_outside(@recent_days[at.day], 0, at.denomination)
     :bad_safe_count(_) | :bad_bag_size(_) | :bad_wait(_) => false
+    :bad_delivery_count(_) | :bad_due_day(_) => false
   }
 }
 
-// The shop has this problem, and no earlier one. The tills come first, then the safe, the bag sizes
-// and the waits.
+// The delivery has this problem, and no earlier one. `delivery` is its index in the shop.
+pub spec fn Delivery.has_first(self, problem: Problem, delivery: Int) -> Bool {
+  match problem {
+    :bad_delivery_count(at) =>
+      at.delivery == delivery and is_first_outside(@cash, 0, at.denomination)
+    :bad_due_day(at) => at == delivery and is_within(@cash, 0) and not 1 <= @due_day <= max_count
+    else => false
+  }
+}
+
+// The shop has this problem, and no earlier one. The tills come first, then the safe, the bag
+// sizes, the waits and the deliveries.
 pub spec fn Shop.has_first(self, problem: Problem) -> Bool {
   are_tills_valid = every till in @tills { till.is_valid() }
   is_cash_valid = are_tills_valid and is_within(@safe, 0) and is_within(@bag_sizes, 1)
@@ -142,6 +174,11 @@ pub spec fn Shop.has_first(self, problem: Problem) -> Bool {
     :bad_wait(named) => is_cash_valid
       and not @has_valid_wait(named)
       and every d: Denomination { d.cents >= named.cents or @has_valid_wait(d) }
+    :bad_delivery_count(_) | :bad_due_day(_) => is_cash_valid
+      and (every d: Denomination { @has_valid_wait(d) })
+      and any i, delivery in @deliveries {
+        delivery.has_first(problem, i) and every earlier in 0..i { @deliveries[earlier].is_valid() }
+      }
   }
 }
 
@@ -156,6 +193,8 @@ pub fn Shop.validate(self) fails Problem {
   for denomination in Denomination.all {
     if not 0 <= @waits[Int(denomination)] <= max_wait { fail :bad_wait(denomination) }
   }
+
+  for index, delivery in @deliveries { delivery.validate(index) }
 }
 
 fn Till.validate(self, till: Size) fails Problem {
@@ -180,6 +219,17 @@ fn Till.validate(self, till: Size) fails Problem {
       fail :bad_use(UseAt { till, day, denomination })
     }
   }
+}
+
+fn Delivery.validate(self, delivery: Size) fails Problem {
+  claim succeeds == @is_valid()
+  claim if fails problem { @has_first(problem, delivery) }
+
+  if first_outside(@cash, 0) is some(denomination) {
+    fail :bad_delivery_count(DeliveryAt { delivery, denomination })
+  }
+
+  if not 1 <= @due_day <= max_count { fail :bad_due_day(delivery) }
 }
 
 fn first_outside(cash: Cash, least: Int) -> Denomination? {

@@ -46,6 +46,30 @@ test "a wait has to be from 0 to 7" {
   expect Shop { ..empty, waits }.validate() fails :bad_wait(d)
 }
 
+fn validate_second(delivery: Delivery) {
+  deliveries = [Delivery { cash: no_cash, due_day: 1 }, delivery]
+  Shop { tills: [], safe: no_cash, bag_sizes: usual_bags, deliveries }.validate()
+}
+
+test "a delivery's counts have to be from 0 to a billion" {
+  denomination = each(Denomination.all)
+  good = cash_of([(denomination, each(0, max_count))])
+  expect validate_second(Delivery { cash: good, due_day: 1 }) succeeds
+
+  bad = cash_of([(denomination, each(-1, max_count + 1, Int.min_value(), Int.max_value()))])
+  expect validate_second(Delivery { cash: bad, due_day: 1 }) fails :bad_delivery_count(DeliveryAt {
+    delivery: 1,
+    denomination,
+  })
+}
+
+test "a due day has to be from 1 to a billion, even if the delivery is empty" {
+  expect validate_second(Delivery { cash: no_cash, due_day: each(1, max_count) }) succeeds
+
+  due_day = each(0, -1, max_count + 1, Int.min_value(), Int.max_value())
+  expect validate_second(Delivery { cash: no_cash, due_day }) fails :bad_due_day(1)
+}
+
 test "a till with no recent days and no floor is refused" {
   expect validate_with(Till { counted: no_cash, recent_days: [] }) fails :no_recent_days(1)
 }

@@ -9,7 +9,6 @@ spec fn Plan.has_amounts_of(self, divided: Division, d: Denomination) -> Bool {
     and (every i, float in @floats { float.minimum.count(d) == divided.minimums[i] })
     and @safe.count(d) == divided.safe
     and @deposit.count(d) == divided.deposit
-    and @order.count(d) == divided.order
 }
 
 proof fn amounts_follow(shop: Shop, plan: Plan, d: Denomination, divided: Division) {

@@ -2,14 +2,17 @@
 
 import /cashup { Float, Plan }
 import /helpers { cash_of, days_of, no_cash, r5s, usual_bags }
-import /shop { Shop, Till }
+import /moves { Move }
+import /shop { Delivery, Shop, Till }
+
+fn r5s_due(count: Int, day: Int) -> Delivery { Delivery { cash: r5s(count), due_day: day } }
 
 // Plans for one till, which gave 30 R5s on its one recent day.
-fn plan_r5s(in_till: Int, in_safe: Int, wait: Int) -> Plan {
+fn plan_r5s(in_till: Int, in_safe: Int, wait: Int, deliveries: [Delivery] = []) -> Plan {
   days = [r5s(30)]
   tills = [Till { counted: r5s(in_till), recent_days: days }]
   waits = days_of([(:r5, wait)])
-  cashup.plan(Shop { tills, safe: r5s(in_safe), bag_sizes: usual_bags, waits })
+  cashup.plan(Shop { tills, safe: r5s(in_safe), bag_sizes: usual_bags, waits, deliveries })
 }
 
 test "the safe keeps the minimums for each day of the wait" {
@@ -28,11 +31,60 @@ test "the order lasts until the day after the wait" {
   expect made.moves.is_empty() and made.order == r5s(80)
 }
 
+test "a delivery that's due within the wait isn't ordered again" {
+  made = plan_r5s(in_till: 30, in_safe: 15, wait: 3, deliveries: [r5s_due(80, day: each(1, 2, 3))])
+  expect made.moves.is_empty() and made.order == no_cash
+}
+
+test "a delivery that's due after the wait changes nothing" {
+  deliveries = [r5s_due(80, day: each(4, 8, 1_000_000_000))]
+  expect plan_r5s(30, 15, 3, deliveries) == plan_r5s(30, 15, 3)
+}
+
+test "with no wait, only tomorrow's delivery counts, wherever it's listed" {
+  deliveries = [r5s_due(100, day: 2), r5s_due(20, day: 1)]
+  made = plan_r5s(in_till: 10, in_safe: 0, wait: 0, deliveries: deliveries)
+  expect made.floats[0].cash == r5s(10) and made.order == r5s(40)
+}
+
+test "a shortage is shared out without the change that's on its way" {
+  busy_days = [r5s(30)]
+  quiet_days = [r5s(10)]
+  tills = [
+    Till { counted: no_cash, recent_days: busy_days },
+    Till { counted: r5s(20), recent_days: quiet_days },
+  ]
+  waits = days_of([(:r5, 2)])
+  deliveries = [r5s_due(40, day: 1), r5s_due(25, day: 2)]
+  made = cashup.plan(Shop { tills, safe: no_cash, bag_sizes: usual_bags, waits, deliveries })
+  expect made.floats.map(float => float.cash) == [r5s(15), r5s(5)]
+  expect made.moves == [Move { from: :till(1), to: :till(0), denomination: :r5, count: 15 }]
+  expect made.order == r5s(40)
+}
+
+test "each denomination has its own reserve, and a delivery doesn't stand in for it" {
+  tens = cash_of([(:r20, 10), (:r100, 10)])
+  days = [tens]
+  tills = [Till { counted: tens, recent_days: days }]
+  safe = cash_of([(:r20, 55), (:r100, 55)])
+  waits = days_of([(:r20, 3)])
+  deliveries = [Delivery { cash: cash_of([(:r20, 100)]), due_day: 1 }]
+  made = cashup.plan(Shop { tills, safe, bag_sizes: usual_bags, waits, deliveries })
+  expect made.safe == cash_of([(:r20, 30), (:r100, 10)])
+  expect made.deposit == cash_of([(:r20, 25), (:r100, 45)])
+  expect made.order == no_cash
+}
+
 test "the largest floor with the longest wait is ordered eight times over" {
   tills = [Till { counted: no_cash, recent_days: [], floor: r5s(1_000_000_000) }]
   waits = days_of([(:r5, 7)])
   made = cashup.plan(Shop { tills, safe: no_cash, bag_sizes: usual_bags, waits })
   expect made.order == r5s(8_000_000_000)
+
+  // That's more than one delivery can hold, so it's passed back as eight.
+  deliveries = List.filled(8, r5s_due(1_000_000_000, day: 7))
+  again = cashup.plan(Shop { tills, safe: no_cash, bag_sizes: usual_bags, waits, deliveries })
+  expect again.order == no_cash
 }
 
 fn refusal(refused: Shop) -> Text {
@@ -40,11 +92,29 @@ fn refusal(refused: Shop) -> Text {
   panic("the shop got a plan")
 }
 
-test "a refusal names the waits after the bag sizes, and the smallest denomination" {
+test "a refusal goes through the bag sizes, the waits, and then a delivery's counts and due day" {
+  deliveries = [r5s_due(20, day: 1), r5s_due(-1, day: 0)]
   waits = days_of([(:r2, -1), (:r5, 8)])
-  var bad = Shop { tills: [], safe: no_cash, bag_sizes: usual_bags, waits }
+  bad = Shop { tills: [], safe: no_cash, bag_sizes: usual_bags, waits, deliveries }
+
+  var bag_sizes = usual_bags
+  bag_sizes.pieces[10] = 0
+  expect refusal(Shop { ..bad, bag_sizes })
+    == "the bag size for R200 has to be from 1 to 1000000000"
   expect refusal(bad) == "the wait for R2 has to be from 0 to 7"
 
-  bad.bag_sizes.pieces[10] = 0
-  expect refusal(bad) == "the bag size for R200 has to be from 1 to 1000000000"
+  no_waits = Shop { ..bad, waits: days_of([]) }
+  expect refusal(no_waits) == "delivery 2's count of R5 has to be from 0 to 1000000000"
+  expect refusal(Shop { ..no_waits, deliveries: [r5s_due(20, day: 1), r5s_due(0, day: 0)] })
+    == "delivery 2's due day has to be from 1 to 1000000000"
+}
+
+test "a refusal names the first bad delivery, and its smallest denomination" {
+  miscounted = Delivery { cash: cash_of([(:c20, -1), (:r5, -1)]), due_day: 1 }
+  undated = r5s_due(20, day: 0)
+  empty = Shop { tills: [], safe: no_cash, bag_sizes: usual_bags }
+  expect refusal(Shop { ..empty, deliveries: [miscounted, undated] })
+    == "delivery 1's count of 20c has to be from 0 to 1000000000"
+  expect refusal(Shop { ..empty, deliveries: [undated, miscounted] })
+    == "delivery 1's due day has to be from 1 to 1000000000"
 }

@@ -165,7 +165,7 @@ static void test_unknown_cases(void) {
   EXPECT(label.size == 4 && memcmp(label.data, "R200", 4) == 0);
   EXPECT(cashup_TRY(NULL, cashup_label(cashup_denomination_count)) == cashup_PANICKED);
 
-  cashup_Problem problem = {.kind = cashup_Problem_bad_wait + 1};
+  cashup_Problem problem = {.kind = cashup_Problem_bad_due_day + 1};
   EXPECT(cashup_TRY(NULL, cashup_describe(&problem)) == cashup_PANICKED);
 }
 
