@@ -5,6 +5,7 @@ part rules, proofs/lemmas
 
 must not panic
 
+import arrays
 import ./cash { Cash, Denomination, denomination_count, max_count, max_deliveries, max_tills }
 import ./division { Division }
 import ./float_rules
@@ -31,6 +32,14 @@ pub data Plan {
   // How to get from the counts to the floats, the safe and the deposit. Moves between the same two
   // places are listed together, but any order works.
   moves: List<Move>,
+
+  // The most pieces that the shop may lack on any day from 1 to the wait, with what it keeps and
+  // the deliveries, but not tonight's order. They may have to be fetched by hand.
+  gap: Cash,
+
+  // For each denomination, the first day on which the shop may lack any, or zero if it has no gap.
+  // Day 1 is tomorrow.
+  first_gap_day: [Int; denomination_count],
 }
 
 // Makes tomorrow's plan from tonight's counts.
@@ -64,6 +73,8 @@ export fn plan(shop: Shop) -> Plan fails Problem {
     deposit: Cash.filled_by(d => divisions[Int(d)].deposit),
     order: Cash.filled_by(d => outlooks[Int(d)].order),
     moves: moves.in_working_order(all_moves),
+    gap: Cash.filled_by(d => outlooks[Int(d)].gap),
+    first_gap_day: arrays.filled_by(i => outlooks[i].first_gap_day),
   }
 
   prove every d: Denomination { keeps_the_rules(shop, made, d) } by {

@@ -25,6 +25,7 @@ spec fn keeps_the_rules(shop: Shop, plan: Plan, d: Denomination) -> Bool {
     and disturbs_little(shop, plan, d)
     and uses_the_safe_first(shop, plan, d)
     and changes_fewest_tills(shop, plan, d)
+    and reports_the_gap(shop, plan, d)
 }
 
 // The minimum that the plan reports, and that the other rules use, is the larger of the floor and
@@ -261,5 +262,25 @@ spec fn changes_fewest_tills(shop: Shop, plan: Plan, d: Denomination) -> Bool {
   every other: Plan {
     not is_an_option(shop, other, d)
       or tills_changing(shop, plan, d) <= tills_changing(shop, other, d)
+  }
+}
+
+spec fn lack_on(shop: Shop, plan: Plan, d: Denomination, day: Int) -> Int {
+  day * sum_of_minimums(plan, d) - (kept(plan, d) + due_before(shop, d, day))
+}
+
+// Rule 15.
+spec fn reports_the_gap(shop: Shop, plan: Plan, d: Denomination) -> Bool {
+  wait = wait_for(shop, d)
+  gap = plan.gap.count(d)
+  first = plan.first_gap_day[Int(d)]
+  if every day in 1..=wait { lack_on(shop, plan, d, day) <= 0 } {
+    gap == 0 and first == 0
+  } else {
+    (every day in 1..=wait { lack_on(shop, plan, d, day) <= gap })
+      and (any day in 1..=wait { lack_on(shop, plan, d, day) == gap })
+      and 1 <= first <= wait
+      and lack_on(shop, plan, d, first) > 0
+      and every day in 1..first { lack_on(shop, plan, d, day) <= 0 }
   }
 }

@@ -15,10 +15,18 @@ fn plan_r5s(in_till: Int, in_safe: Int, wait: Int, deliveries: [Delivery] = []) 
   cashup.plan(Shop { tills, safe: r5s(in_safe), bag_sizes: usual_bags, waits, deliveries })
 }
 
+// The plan has this gap of R5s, and no gap of anything else.
+fn has_gap(made: Plan, pieces: Int, from_day: Int) -> Bool {
+  made.gap == r5s(pieces) and made.first_gap_day == days_of([(:r5, from_day)])
+}
+
+fn has_no_gap(made: Plan) -> Bool { has_gap(made, 0, from_day: 0) }
+
 test "the safe keeps the minimums for each day of the wait" {
   made = plan_r5s(in_till: 30, in_safe: 130, wait: 3)
   expect made.floats == [Float { cash: r5s(30), minimum: r5s(30) }]
   expect made.safe == r5s(90) and made.deposit == r5s(40) and made.order == no_cash
+  expect has_no_gap(made)
 }
 
 test "no wait is a wait of 1" {
@@ -29,11 +37,30 @@ test "no wait is a wait of 1" {
 test "the order lasts until the day after the wait" {
   made = plan_r5s(in_till: 30, in_safe: 15, wait: 3)
   expect made.moves.is_empty() and made.order == r5s(80)
+  expect has_gap(made, 45, from_day: 2)
 }
 
 test "a delivery that's due within the wait isn't ordered again" {
   made = plan_r5s(in_till: 30, in_safe: 15, wait: 3, deliveries: [r5s_due(80, day: each(1, 2, 3))])
   expect made.moves.is_empty() and made.order == no_cash
+}
+
+test "a delivery only closes the gap from the day after it's due" {
+  expect has_no_gap(plan_r5s(30, 15, 3, [r5s_due(80, day: 1)]))
+  expect has_gap(plan_r5s(30, 15, 3, [r5s_due(80, day: 2)]), 15, from_day: 2)
+  expect has_gap(plan_r5s(30, 15, 3, [r5s_due(80, day: 3)]), 45, from_day: 2)
+}
+
+test "a gap that closes and opens again has its first day, and the larger of the two lacks" {
+  // The shop lacks 10 on day 1, none on day 2, 5 on day 3 and 35 on day 4.
+  deliveries = [r5s_due(65, day: 1)]
+  expect has_gap(plan_r5s(20, 0, 3, deliveries), 10, from_day: 1)
+  expect has_gap(plan_r5s(20, 0, 4, deliveries), 35, from_day: 1)
+}
+
+test "just enough to last the wait is no gap" {
+  expect has_no_gap(plan_r5s(in_till: 30, in_safe: 180, wait: 7))
+  expect has_gap(plan_r5s(in_till: 30, in_safe: 179, wait: 7), 1, from_day: 7)
 }
 
 test "a delivery that's due after the wait changes nothing" {
@@ -45,6 +72,7 @@ test "with no wait, only tomorrow's delivery counts, wherever it's listed" {
   deliveries = [r5s_due(100, day: 2), r5s_due(20, day: 1)]
   made = plan_r5s(in_till: 10, in_safe: 0, wait: 0, deliveries: deliveries)
   expect made.floats[0].cash == r5s(10) and made.order == r5s(40)
+  expect has_gap(made, 20, from_day: 1)
 }
 
 test "a shortage is shared out without the change that's on its way" {
@@ -59,7 +87,7 @@ test "a shortage is shared out without the change that's on its way" {
   made = cashup.plan(Shop { tills, safe: no_cash, bag_sizes: usual_bags, waits, deliveries })
   expect made.floats.map(float => float.cash) == [r5s(15), r5s(5)]
   expect made.moves == [Move { from: :till(1), to: :till(0), denomination: :r5, count: 15 }]
-  expect made.order == r5s(40)
+  expect made.order == r5s(40) and has_gap(made, 20, from_day: 1)
 }
 
 test "each denomination has its own reserve, and a delivery doesn't stand in for it" {
@@ -72,14 +100,14 @@ test "each denomination has its own reserve, and a delivery doesn't stand in for
   made = cashup.plan(Shop { tills, safe, bag_sizes: usual_bags, waits, deliveries })
   expect made.safe == cash_of([(:r20, 30), (:r100, 10)])
   expect made.deposit == cash_of([(:r20, 25), (:r100, 45)])
-  expect made.order == no_cash
+  expect made.order == no_cash and has_no_gap(made)
 }
 
 test "the largest floor with the longest wait is ordered eight times over" {
   tills = [Till { counted: no_cash, recent_days: [], floor: r5s(1_000_000_000) }]
   waits = days_of([(:r5, 7)])
   made = cashup.plan(Shop { tills, safe: no_cash, bag_sizes: usual_bags, waits })
-  expect made.order == r5s(8_000_000_000)
+  expect made.order == r5s(8_000_000_000) and has_gap(made, 7_000_000_000, from_day: 1)
 
   // That's more than one delivery can hold, so it's passed back as eight.
   deliveries = List.filled(8, r5s_due(1_000_000_000, day: 7))
