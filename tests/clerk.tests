@@ -4,12 +4,27 @@ import random
 import /cash { Cash }
 import /cashup { Plan }
 import /moves { Place }
-import /shop { Shop, Till }
+import /shop { Delivery, Shop, Till }
 
 const first_note = 6
 
 // A shop's numbers, in a form that owns its recent days. The last drawer is the safe.
-data Evening { drawers: List<Cash>, days: List<List<Cash>>, floors: List<Cash>, bag_sizes: Cash }
+data Evening {
+  drawers: List<Cash>,
+  days: List<List<Cash>>,
+  floors: List<Cash>,
+  bag_sizes: Cash,
+  waits: [Int; 11] = [0; 11],
+  deliveries: List<Delivery> = [],
+}
+
+fn Evening.wait(self, d: Int) -> Int {
+  if @waits[d] == 0 { 1 } else { @waits[d] }
+}
+
+fn Evening.due_on(self, d: Int, day: Int) -> Int {
+  @deliveries.filter(delivery => delivery.due_day == day).sum(delivery => delivery.cash.pieces[d])
+}
 
 fn Evening.plan(self) -> Plan {
   tills = List.filled_by(@days.size, i => Till {
@@ -18,7 +33,13 @@ fn Evening.plan(self) -> Plan {
     floor: @floors[i],
   })
 
-  cashup.plan(Shop { tills, safe: @drawers[@days.size], bag_sizes: @bag_sizes })
+  cashup.plan(Shop {
+    tills,
+    safe: @drawers[@days.size],
+    bag_sizes: @bag_sizes,
+    waits: @waits,
+    deliveries: @deliveries,
+  })
 }
 
 fn random_cash(edit rng: random.Rng, least: Int, most: Int) -> Cash {
@@ -50,6 +71,17 @@ fn random_evening(seed: u32) -> Evening {
     for _ in 0..day_count { days.push(random_cash(edit rng, 0, busiest)) }
     evening.days.push(days)
     evening.floors.push(floor)
+  }
+
+  // Two shops in three have waits, and two in three have deliveries, of which some are due too
+  // late.
+  if rng.below(3) > 0 { evening.waits = random_cash(edit rng, 0, 7).pieces }
+  delivery_count = if rng.below(3) > 0 { 1 + rng.below(12) } else { 0 }
+  for _ in 0..delivery_count {
+    evening.deliveries.push(Delivery {
+      cash: random_cash(edit rng, 0, scale),
+      due_day: 1 + rng.below(9),
+    })
   }
 
   evening
@@ -114,9 +146,21 @@ test "the amounts are the ones that README.md describes" (seed: u32) {
       }
     }
 
-    surplus = max(total - floats.sum() - needed, 0)
+    wait = evening.wait(d)
+    surplus = max(total - floats.sum() - needed * wait, 0)
     expect plan.deposit.pieces[d] == if d < first_note { surplus - surplus % bag } else { surplus }
-    expect plan.order.pieces[d] == (max(2 * needed - total, 0) + bag - 1) / bag * bag
+
+    // The clerk runs the shop forward through the wait, with every day as busy as it could be.
+    var balance = floats.sum() + plan.safe.pieces[d], gap = 0, first_gap_day = 0
+    for day in 1..=wait {
+      balance -= needed
+      if balance < 0 and first_gap_day == 0 { first_gap_day = day }
+      gap = max(gap, -balance)
+      balance += evening.due_on(d, day)
+    }
+
+    expect plan.gap.pieces[d] == gap and plan.first_gap_day[d] == first_gap_day
+    expect plan.order.pieces[d] == (max(needed - balance, 0) + bag - 1) / bag * bag
   }
 }
 
@@ -137,6 +181,76 @@ test "a floor gives the same plan as one more day of that much change" (seed: u3
   days = List.filled_by(evening.days.size, i => evening.days[i] + [evening.floors[i]])
   floors = List.filled(days.size, Cash { pieces: [0; 11] })
   expect Evening { ..evening, days, floors }.plan() == evening.plan()
+}
+
+test "deliveries change only the order and the gap, however they're listed" (seed: u32) {
+  evening = random_evening(seed)
+  plan = evening.plan()
+  without = Evening { ..evening, deliveries: [] }.plan()
+  expect Plan { ..without, order: plan.order, gap: plan.gap, first_gap_day: plan.first_gap_day }
+    == plan
+  expect Evening { ..evening, deliveries: evening.deliveries.reversed() }.plan() == plan
+}
+
+test "the waits change no minimum and no float" (seed: u32) {
+  evening = random_evening(seed)
+  expect Evening { ..evening, waits: [0; 11] }.plan().floats == evening.plan().floats
+}
+
+// Lists an order as deliveries, each due on some day within its denomination's wait.
+fn Evening.send_for(edit self, order: Cash, edit rng: random.Rng) {
+  for d, ordered in order.pieces {
+    var left = ordered
+    while left > 0 {
+      var part = Cash { pieces: [0; 11] }
+      part.pieces[d] = min(left, cash.max_count)
+      left -= part.pieces[d]
+      @deliveries.push(Delivery { cash: part, due_day: 1 + rng.below(@wait(d)) })
+    }
+  }
+}
+
+test "nothing is ordered twice" (seed: u32) {
+  var evening = random_evening(seed), rng = random.new(seed)
+  order = evening.plan().order
+  evening.send_for(order, edit rng)
+  expect evening.plan().order == Cash { pieces: [0; 11] }
+}
+
+// Carries out the plan, and trades until the next closing. The tills give change and take in none.
+fn Evening.trade_for_a_day(edit self, plan: Plan, edit rng: random.Rng) {
+  @drawers = plan.floats.map(float => float.cash) + [plan.safe]
+  for i, float in plan.floats {
+    for d, minimum in float.minimum.pieces {
+      wanted = if rng.below(2) == 0 { minimum } else { rng.below(minimum + 1) }
+      @drawers[i].pieces[d] -= min(wanted, float.cash.pieces[d])
+    }
+  }
+
+  // The order is carried from night to night as README.md says.
+  @send_for(plan.order, edit rng)
+  for d in 0..11 { @drawers[plan.floats.size].pieces[d] += @due_on(d, 1) }
+  @deliveries.retain(delivery => delivery.due_day > 1)
+  for edit delivery in @deliveries { delivery.due_day -= 1 }
+}
+
+test "a till only opens short if the gap warned of it, and never after the first wait" (seed: u32) {
+  var evening = random_evening(seed), rng = random.new(seed)
+  warning = evening.plan()
+
+  for day in 1..=20 {
+    // At the largest scale, a drawer can end up with more than a caller may pass in.
+    if evening.drawers.any(drawer => drawer.pieces.any(count => count > cash.max_count)) { return }
+
+    plan = evening.plan()
+    for d in 0..11 {
+      if plan.floats.any(float => float.cash.pieces[d] < float.minimum.pieces[d]) {
+        expect 1 <= warning.first_gap_day[d] <= day <= evening.wait(d)
+      }
+    }
+
+    evening.trade_for_a_day(plan, edit rng)
+  }
 }
 
 test "the moves go by source, then destination, then denomination, with no repeats" (seed: u32) {
