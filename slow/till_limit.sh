@@ -1,6 +1,7 @@
 #!/bin/sh
-# Passes a billion tills from C. Run it in the package's folder. It's kept out of test/ because it
-# needs 192 GB of address space, and is slow on a machine without huge pages.
+# Passes a billion tills from C, and then a billion deliveries. Run it in the package's folder. It's
+# kept out of test/ because it needs 192 GB of address space, and is slow on a machine without huge
+# pages.
 set -eu
 
 stet build --lib c cashup.stet -o dist/c

@@ -1,4 +1,5 @@
-// Tests the built library from C. An argument sets the number of tills in the large shop.
+// Tests the built library from C. An argument sets the number of tills in the large shop,
+// and of its deliveries.
 #include <stdio.h>
 #include <stdlib.h>
 #include <string.h>
@@ -92,6 +93,42 @@ static void expect_minimums(const cashup_Shop *shop, const cashup_Plan *plan) {
   }
 }
 
+// Runs the shop forward through the wait, with every day as busy as it could be.
+static void expect_order_and_gap(const cashup_Shop *shop, const cashup_Plan *plan) {
+  for (int d = 0; d < cashup_denomination_count; d++) {
+    int64_t balance = plan->safe.pieces.data[d], minimums = 0;
+    for (size_t i = 0; i < plan->floats.size; i++) {
+      balance += plan->floats.data[i].cash.pieces.data[d];
+      minimums += plan->floats.data[i].minimum.pieces.data[d];
+    }
+
+    int64_t wait = shop->waits.data[d] == 0 ? 1 : shop->waits.data[d], gap = 0, first_gap_day = 0;
+    for (int64_t day = 1; day <= wait; day++) {
+      balance -= minimums;
+      if (balance < 0 && first_gap_day == 0) first_gap_day = day;
+      if (-balance > gap) gap = -balance;
+      for (size_t i = 0; i < shop->deliveries.size; i++) {
+        const cashup_Delivery *delivery = &shop->deliveries.data[i];
+        if (delivery->due_day == day) balance += delivery->cash.pieces.data[d];
+      }
+    }
+    EXPECT(plan->gap.pieces.data[d] == gap && plan->first_gap_day.data[d] == first_gap_day);
+
+    int64_t bag = bag_sizes.pieces.data[d], shortfall = balance < minimums ? minimums - balance : 0;
+    EXPECT(plan->order.pieces.data[d] == (shortfall + bag - 1) / bag * bag);
+  }
+}
+
+static void expect_good_plan(const cashup_Shop *shop) {
+  cashup_PlanOrProblem made = cashup_plan(shop);
+  EXPECT(made.kind == cashup_PlanOrProblem_ok);
+  expect_moves_reach_plan(shop, &made.ok);
+  expect_fair_and_bagged(&made.ok);
+  expect_minimums(shop, &made.ok);
+  expect_order_and_gap(shop, &made.ok);
+  cashup_drop_Plan(&made.ok);
+}
+
 static void test_random_shop(size_t till_count, int64_t most_counted, int64_t most_used, bool has_floors) {
   cashup_Till *tills = zeroed(till_count, sizeof *tills);
   cashup_Cash *days = zeroed(till_count * DAYS, sizeof *days);
@@ -102,13 +139,18 @@ static void test_random_shop(size_t till_count, int64_t most_counted, int64_t mo
   }
 
   cashup_Shop shop = {.tills = {tills, till_count}, .safe = random_cash(most_counted), .bag_sizes = bag_sizes};
-  cashup_PlanOrProblem made = cashup_plan(&shop);
-  EXPECT(made.kind == cashup_PlanOrProblem_ok);
-  expect_moves_reach_plan(&shop, &made.ok);
-  expect_fair_and_bagged(&made.ok);
-  expect_minimums(&shop, &made.ok);
+  expect_good_plan(&shop);
 
-  cashup_drop_Plan(&made.ok);
+  // The same shop with waits, and a delivery for each till. Some are due after the longest wait.
+  cashup_Delivery *deliveries = zeroed(till_count, sizeof *deliveries);
+  for (size_t i = 0; i < till_count; i++) {
+    deliveries[i] = (cashup_Delivery){.cash = random_cash(most_counted), .due_day = 1 + i % 9};
+  }
+  shop.waits = random_cash(cashup_max_wait).pieces;
+  shop.deliveries = (cashup_DeliverySlice){deliveries, till_count};
+  expect_good_plan(&shop);
+
+  free(deliveries);
   free(days);
   free(tills);
 }
@@ -159,6 +201,27 @@ static void test_new_till(void) {
   EXPECT(made.failed.bad_floor.till == 0 && made.failed.bad_floor.denomination == cashup_Denomination_r5);
 }
 
+static void test_bad_waits_and_deliveries(void) {
+  cashup_Delivery deliveries[2] = {{.due_day = 1}, {.cash.pieces.data[cashup_Denomination_r5] = -1}};
+  cashup_Shop shop = {.bag_sizes = bag_sizes, .deliveries = {deliveries, 2}};
+
+  shop.waits.data[cashup_Denomination_r2] = cashup_max_wait + 1;
+  cashup_PlanOrProblem made = cashup_plan(&shop);
+  EXPECT(made.kind == cashup_PlanOrProblem_failed && made.failed.kind == cashup_Problem_bad_wait);
+  EXPECT(made.failed.bad_wait == cashup_Denomination_r2);
+
+  shop.waits.data[cashup_Denomination_r2] = cashup_max_wait;
+  made = cashup_plan(&shop);
+  EXPECT(made.kind == cashup_PlanOrProblem_failed && made.failed.kind == cashup_Problem_bad_delivery_count);
+  EXPECT(made.failed.bad_delivery_count.delivery == 1);
+  EXPECT(made.failed.bad_delivery_count.denomination == cashup_Denomination_r5);
+
+  deliveries[1].cash.pieces.data[cashup_Denomination_r5] = 0;
+  made = cashup_plan(&shop);
+  EXPECT(made.kind == cashup_PlanOrProblem_failed && made.failed.kind == cashup_Problem_bad_due_day);
+  EXPECT(made.failed.bad_due_day == 1);
+}
+
 static void test_unknown_cases(void) {
   static cashup_Str label;
   EXPECT(cashup_TRY(NULL, label = cashup_label(cashup_Denomination_r200)) == cashup_RETURNED);
@@ -206,6 +269,7 @@ int main(int argc, char **argv) {
   test_no_tills();
   test_refusals();
   test_new_till();
+  test_bad_waits_and_deliveries();
   test_unknown_cases();
   test_memory();
 

@@ -1,4 +1,4 @@
-// Tests the built library at its limit of a billion tills, and just past it.
+// Tests the built library at its limits of a billion tills and a billion deliveries, and just past them.
 #include <stdio.h>
 #include <stdlib.h>
 #include <sys/mman.h>
@@ -31,6 +31,24 @@ int main(void) {
   shop.tills.size = limit + 1;
   if (cashup_TRY(NULL, made = cashup_plan(&shop)) != cashup_PANICKED) {
     fputs("FAILED: one more till should stop the call\n", stderr);
+    return EXIT_FAILURE;
+  }
+
+  // A delivery is smaller than a till, so the same zeros serve. The first has no due day.
+  _Static_assert(sizeof(cashup_Delivery) <= sizeof(cashup_Till), "the deliveries have to fit");
+  shop = (cashup_Shop){.deliveries = {(const cashup_Delivery *)tills, cashup_max_deliveries}};
+  for (int d = 0; d < cashup_denomination_count; d++) shop.bag_sizes.pieces.data[d] = 1;
+  if (cashup_TRY(NULL, made = cashup_plan(&shop)) != cashup_RETURNED
+      || made.kind != cashup_PlanOrProblem_failed
+      || made.failed.kind != cashup_Problem_bad_due_day
+      || made.failed.bad_due_day != 0) {
+    fputs("FAILED: a billion deliveries should be looked at, and refused for having no due day\n", stderr);
+    return EXIT_FAILURE;
+  }
+
+  shop.deliveries.size++;
+  if (cashup_TRY(NULL, made = cashup_plan(&shop)) != cashup_PANICKED) {
+    fputs("FAILED: one more delivery should stop the call\n", stderr);
     return EXIT_FAILURE;
   }
   return EXIT_SUCCESS;
