@@ -22,10 +22,18 @@ static const cashup_Till tills[] = {
   {.counted = CASH(20, 16, 15, 22, 41, 38, 36, 12,  5, 12,  7), .recent_days = {kiosk, 2}},
 };
 
+// Last night's order for coins was due on its day 3, which is tonight's day 2.
+static const cashup_Delivery deliveries[] = {
+  {.cash = CASH(0, 0, 0, 100, 300, 200, 0, 0, 0, 0, 0), .due_day = 2},
+};
+
+// Coins take three days to come. The notes have no wait, since customers bring them in.
 static const cashup_Shop shop = {
   .tills = {tills, sizeof tills / sizeof tills[0]},
   .safe      = CASH(430, 200,  90, 150, 120, 36,  80,  70,  24,  15,   0),
   .bag_sizes = CASH(100, 100, 100, 100,  50, 20, 100, 100, 100, 100, 100),
+  .waits     = {{     3,   3,   3,   3,   3,  3,   0,   0,   0,   0,   0}},
+  .deliveries = {deliveries, sizeof deliveries / sizeof deliveries[0]},
 };
 
 static void print_label(cashup_Denomination denomination, int width) {
@@ -74,6 +82,17 @@ static void print_row(const char *title, const cashup_Cash *cash, const cashup_C
   else puts(" too large");
 }
 
+// Prints a day for each denomination, or a dash for a zero.
+static void print_days(const char *title, const int64_t *days) {
+  printf("%-8s", title);
+  for (int d = 0; d < cashup_denomination_count; d++) {
+    if (d > 0) putchar(' ');
+    if (days[d] == 0) printf("%5s", "-");
+    else printf("%5" PRId64, days[d]);
+  }
+  putchar('\n');
+}
+
 static void print_amounts(const cashup_Plan *plan) {
   printf("%8s", "");
   for (int d = 0; d < cashup_denomination_count; d++) {
@@ -89,8 +108,21 @@ static void print_amounts(const cashup_Plan *plan) {
   }
   print_row("safe", &plan->safe, NULL);
   print_row("deposit", &plan->deposit, NULL);
-  print_row("order", &plan->order, NULL);
   puts("* below the till's minimum");
+}
+
+// Prints the change that's still to come, and what the shop may lack in the meantime.
+static void print_outlook(const cashup_Plan *plan) {
+  print_days("wait", shop.waits.data);
+  for (size_t i = 0; i < shop.deliveries.size; i++) {
+    char title[32];
+    snprintf(title, sizeof title, "due %" PRId64, shop.deliveries.data[i].due_day);
+    print_row(title, &shop.deliveries.data[i].cash, NULL);
+  }
+  print_row("order", &plan->order, NULL);
+  print_row("gap", &plan->gap, NULL);
+  print_days("from day", plan->first_gap_day.data);
+  puts("Waits and due days count from tomorrow, day 1. A gap may have to be fetched by hand.");
 }
 
 int main(void) {
@@ -106,6 +138,8 @@ int main(void) {
   print_moves(made.ok.moves);
   putchar('\n');
   print_amounts(&made.ok);
+  putchar('\n');
+  print_outlook(&made.ok);
   cashup_drop_Plan(&made.ok);
   return EXIT_SUCCESS;
 }
