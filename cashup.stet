@@ -80,6 +80,7 @@ export fn plan(shop: Shop) -> Plan fails Problem {
   prove every d: Denomination { keeps_the_rules(shop, made, d) } by {
     permutation_filter(made.moves, unsorted, move => move.denomination == d)
     amounts_follow(shop, made, d, divisions[Int(d)])
+    outlook_follows(shop, made, d, divisions[Int(d)], outlooks[Int(d)])
     floats_follow(shop, made, d, divisions[Int(d)])
     fewest_follows(shop, made, d)
     moves_follow(shop, made, d, divisions[Int(d)])

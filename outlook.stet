@@ -9,17 +9,61 @@ import ./shop { Shop }
 
 pub data Outlook { order: Int, gap: Int, first_gap_day: Int }
 
+pub spec fn lack_on(shop: Shop, d: Denomination, kept: Int, needed: Int, day: Int) -> Int {
+  day * needed - kept - shop.due_before(d, day)
+}
+
+pub spec fn Outlook.has_order_for(
+  self,
+  shop: Shop,
+  d: Denomination,
+  kept: Int,
+  needed: Int,
+) -> Bool {
+  shortfall = lack_on(shop, d, kept, needed, shop.wait(d) + 1)
+  bag_size = shop.bag_sizes.count(d)
+  bag_size > 0
+    and @order >= max(shortfall, 0)
+    and @order % bag_size == 0
+    and (@order == 0 or @order - bag_size < shortfall)
+}
+
+// The gap is right for the days from 1 to `last`.
+pub spec fn Outlook.has_gap_for(
+  self,
+  shop: Shop,
+  d: Denomination,
+  kept: Int,
+  needed: Int,
+  last: Int,
+) -> Bool {
+  (every day in 1..=last { lack_on(shop, d, kept, needed, day) <= @gap })
+    and if @gap == 0 {
+      @first_gap_day == 0
+    } else {
+      (any day in 1..=last { lack_on(shop, d, kept, needed, day) == @gap })
+        and 1 <= @first_gap_day <= last
+        and lack_on(shop, d, kept, needed, @first_gap_day) > 0
+        and every day in 1..@first_gap_day { lack_on(shop, d, kept, needed, day) <= 0 }
+    }
+}
+
 // `kept` is what stays in the shop tonight, and `needed` is the sum of the tills' minimums.
 pub fn look_ahead(shop: Shop, d: Denomination, kept: Total, needed: Total) -> Outlook {
   require shop.deliveries.size <= max_deliveries
   proved require shop.is_valid()
+
+  claim result.has_order_for(shop, d, kept, needed)
+  claim result.has_gap_for(shop, d, kept, needed, shop.wait(d))
 
   wait = shop.wait(d)
   order = bank.order(kept + due_by(shop, d, wait), needed, wait, shop.bag_sizes.count(d))
 
   // A delivery first serves the day after it's due, so tonight's order may serve none of these.
   var gap = 0, first_gap_day = 0
-  for day in 1..=wait {
+  for day in 1..wait + 1 {
+    invariant Outlook { order, gap, first_gap_day }.has_gap_for(shop, d, kept, needed, day - 1)
+
     lacking = day * needed - kept - due_by(shop, d, day - 1)
     if gap == 0 and lacking > 0 { first_gap_day = day }
     gap = max(gap, lacking)
@@ -32,6 +76,8 @@ pub fn look_ahead(shop: Shop, d: Denomination, kept: Total, needed: Total) -> Ou
 fn due_by(shop: Shop, d: Denomination, day: Int) -> Total {
   require shop.deliveries.size <= max_deliveries
   proved require shop.is_valid()
+
+  claim result == shop.due_before(d, day + 1)
 
   shop.deliveries.sum(delivery => if delivery.due_day <= day { delivery.cash.count(d) } else { 0 })
 }

@@ -134,12 +134,8 @@ spec fn wait_for(shop: Shop, d: Denomination) -> Int {
   if shop.waits[Int(d)] == 0 { 1 } else { shop.waits[Int(d)] }
 }
 
-spec fn due_before(shop: Shop, d: Denomination, day: Int) -> Int {
-  shop.deliveries.sum(delivery => if delivery.due_day < day { delivery.cash.count(d) } else { 0 })
-}
-
 spec fn due_within_the_wait(shop: Shop, d: Denomination) -> Int {
-  due_before(shop, d, wait_for(shop, d) + 1)
+  shop.due_before(d, wait_for(shop, d) + 1)
 }
 
 spec fn kept(plan: Plan, d: Denomination) -> Int {
@@ -266,7 +262,7 @@ spec fn changes_fewest_tills(shop: Shop, plan: Plan, d: Denomination) -> Bool {
 }
 
 spec fn lack_on(shop: Shop, plan: Plan, d: Denomination, day: Int) -> Int {
-  day * sum_of_minimums(plan, d) - (kept(plan, d) + due_before(shop, d, day))
+  day * sum_of_minimums(plan, d) - (kept(plan, d) + shop.due_before(d, day))
 }
 
 // Rule 15.

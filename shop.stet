@@ -94,6 +94,10 @@ pub spec fn Shop.counts(self, d: Denomination) -> List<Int> {
   @tills.map(till => till.counted.count(d))
 }
 
+pub spec fn Shop.due_before(self, d: Denomination, day: Int) -> Int {
+  @deliveries.sum(delivery => if delivery.due_day < day { delivery.cash.count(d) } else { 0 })
+}
+
 pub spec fn is_within(cash: Cash, least: Int) -> Bool {
   every denomination: Denomination { least <= cash.count(denomination) <= max_count }
 }

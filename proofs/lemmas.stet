@@ -19,13 +19,39 @@ proof fn amounts_follow(shop: Shop, plan: Plan, d: Denomination, divided: Divisi
   claim deposits_full_bags(shop, plan, d)
   claim is_fair(plan, d)
   claim serves_tills_first(plan, d)
-  claim orders_enough(shop, plan, d)
   claim floats_are_in_bounds(shop, plan, d)
   claim banks_the_surplus(shop, plan, d)
   claim keeps_no_idle_cash(shop, plan, d)
-  claim recovers_from_a_shortage(shop, plan, d)
 
   prove plan.floats.sum(float => float.minimum.count(d)) == divided.minimums.sum()
+}
+
+spec fn Plan.has_outlook(self, ahead: Outlook, d: Denomination) -> Bool {
+  @order.count(d) == ahead.order
+    and @gap.count(d) == ahead.gap
+    and @first_gap_day[Int(d)] == ahead.first_gap_day
+}
+
+proof fn outlook_follows(
+  shop: Shop,
+  plan: Plan,
+  d: Denomination,
+  divided: Division,
+  ahead: Outlook,
+) {
+  require shop.is_valid(), divided.is_right_for(shop, d), plan.has_amounts_of(divided, d)
+  require plan.has_outlook(ahead, d), ahead.has_order_for(shop, d, divided.kept, divided.needed)
+  require ahead.has_gap_for(shop, d, divided.kept, divided.needed, shop.wait(d))
+
+  claim orders_enough(shop, plan, d)
+  claim recovers_from_a_shortage(shop, plan, d)
+  claim reports_the_gap(shop, plan, d)
+
+  amounts_follow(shop, plan, d, divided)
+  prove sum_of_minimums(plan, d) == divided.needed
+  prove kept(plan, d) == divided.kept
+  prove wait_for(shop, d) == shop.wait(d)
+  prove due_within_the_wait(shop, d) >= 0
 }
 
 proof fn floats_follow(shop: Shop, plan: Plan, d: Denomination, divided: Division) {
