@@ -81,6 +81,7 @@ export fn plan(shop: Shop) -> Plan fails Problem {
     permutation_filter(made.moves, unsorted, move => move.denomination == d)
     amounts_follow(shop, made, d, divisions[Int(d)])
     outlook_follows(shop, made, d, divisions[Int(d)], outlooks[Int(d)])
+    warning_follows(shop, made, d)
     floats_follow(shop, made, d, divisions[Int(d)])
     fewest_follows(shop, made, d)
     moves_follow(shop, made, d, divisions[Int(d)])

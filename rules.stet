@@ -26,6 +26,7 @@ spec fn keeps_the_rules(shop: Shop, plan: Plan, d: Denomination) -> Bool {
     and uses_the_safe_first(shop, plan, d)
     and changes_fewest_tills(shop, plan, d)
     and reports_the_gap(shop, plan, d)
+    and warns_the_clerk(plan, d)
 }
 
 // The minimum that the plan reports, and that the other rules use, is the larger of the floor and
@@ -279,4 +280,11 @@ spec fn reports_the_gap(shop: Shop, plan: Plan, d: Denomination) -> Bool {
       and lack_on(shop, plan, d, first) > 0
       and every day in 1..first { lack_on(shop, plan, d, day) <= 0 }
   }
+}
+
+// What a wrong warning could do. There's a gap from tomorrow just when some till opens short, and
+// the clerk is never sent to fetch what's going to the bank.
+spec fn warns_the_clerk(plan: Plan, d: Denomination) -> Bool {
+  has_short_till(plan, d) == (plan.gap.count(d) > 0 and plan.first_gap_day[Int(d)] == 1)
+    and (plan.gap.count(d) == 0 or plan.deposit.count(d) == 0)
 }

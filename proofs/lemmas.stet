@@ -54,6 +54,18 @@ proof fn outlook_follows(
   prove due_within_the_wait(shop, d) >= 0
 }
 
+proof fn warning_follows(shop: Shop, plan: Plan, d: Denomination) {
+  require shop.is_valid(), is_an_option(shop, plan, d), banks_the_surplus(shop, plan, d)
+  require reports_the_gap(shop, plan, d)
+
+  claim warns_the_clerk(plan, d)
+
+  // No delivery serves tomorrow, so its lack is just what the floats and the safe lack.
+  prove shop.due_before(d, 1) == 0
+  prove lack_on(shop, plan, d, 1) == sum_of_minimums(plan, d) - kept(plan, d)
+  prove has_short_till(plan, d) == (kept(plan, d) < sum_of_minimums(plan, d))
+}
+
 proof fn floats_follow(shop: Shop, plan: Plan, d: Denomination, divided: Division) {
   require shop.is_valid(), divided.is_right_for(shop, d), plan.has_amounts_of(divided, d)
   require divided.disturbs_little(shop, d)
