@@ -1,7 +1,7 @@
 // Divides a shop's counted cash into tomorrow's till floats, the safe and a bank deposit, and says
 // what change to order. It keeps nothing between calls.
 
-part rules, proofs/lemmas
+part rules, comparisons, proofs/lemmas
 
 must not panic
 
@@ -50,6 +50,7 @@ export fn plan(shop: Shop) -> Plan fails Problem {
   claim succeeds == shop.is_valid()
   claim if fails problem { shop.has_first(problem) }
   claim if succeeds { result.floats.size == shop.tills.size }
+  claim if succeeds { result.is_made_from(divide_all(shop)) }
   claim if succeeds { moves.are_listed_by_trip(result.moves) }
   claim if succeeds {
     every d: Denomination { keeps_the_rules(shop, result, d) }
@@ -57,7 +58,7 @@ export fn plan(shop: Shop) -> Plan fails Problem {
 
   shop.validate()
 
-  divisions = List.filled_by(denomination_count, i => division.divide(shop, Denomination.all[i]))
+  divisions = divide_all(shop)
   outlooks = List.filled_by(denomination_count, i => {
     outlook.look_ahead(shop, Denomination.all[i], divisions[i].kept, divisions[i].needed)
   })
@@ -88,6 +89,13 @@ export fn plan(shop: Shop) -> Plan fails Problem {
   }
 
   made
+}
+
+fn divide_all(shop: Shop) -> List<Division> {
+  require shop.tills.size <= max_tills
+  proved require shop.is_valid()
+
+  List.filled_by(denomination_count, i => division.divide(shop, Denomination.all[i]))
 }
 
 fn gather_moves(divisions: [Division]) -> List<Move> {

@@ -11,6 +11,17 @@ spec fn Plan.has_amounts_of(self, divided: Division, d: Denomination) -> Bool {
     and @deposit.count(d) == divided.deposit
 }
 
+spec fn Plan.is_made_from(self, divisions: [Division]) -> Bool {
+  divisions.size == denomination_count
+    and (every d: Denomination { @has_amounts_of(divisions[Int(d)], d) })
+    and (every i, divided in divisions {
+      every move in divided.moves { move.denomination == Denomination.all[i] }
+    })
+    and gather_moves(divisions) returns _
+    and moves.in_working_order(gather_moves(divisions)) returns _
+    and @moves == moves.in_working_order(gather_moves(divisions))
+}
+
 proof fn amounts_follow(shop: Shop, plan: Plan, d: Denomination, divided: Division) {
   require shop.is_valid(), divided.is_right_for(shop, d), plan.has_amounts_of(divided, d)
 
@@ -169,4 +180,34 @@ proof fn only_gives_or_takes(changes: Changes, list: [Move], place: Place) {
   require changes.are_made_by(list)
   claim received(list, place) == max(changes.at(place), 0)
   claim sent(list, place) == max(-changes.at(place), 0)
+}
+
+proof fn divisions_agree(a: Shop, b: Shop) {
+  require is_accepted(a), is_accepted(b), differ_only_in_deliveries(a, b)
+  claim if divide_all(a) returns one {
+    if divide_all(b) returns other { one == other }
+  }
+}
+
+proof fn plans_agree(one: Plan, other: Plan, divisions: [Division]) {
+  require one.is_made_from(divisions), other.is_made_from(divisions)
+  claim one.floats == other.floats and one.safe == other.safe and one.deposit == other.deposit
+  claim one.moves == other.moves
+
+  prove every i in 0..one.floats.size { one.floats[i] == other.floats[i] } by {
+    same_cash(one.floats[i].cash, other.floats[i].cash)
+    same_cash(one.floats[i].minimum, other.floats[i].minimum)
+  }
+
+  same_cash(one.safe, other.safe)
+  same_cash(one.deposit, other.deposit)
+}
+
+proof fn same_cash(a: Cash, b: Cash) {
+  require every d: Denomination { a.count(d) == b.count(d) }
+  claim a == b
+
+  prove every i in 0..denomination_count {
+    a.count(Denomination.all[i]) == b.count(Denomination.all[i])
+  }
 }

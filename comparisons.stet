@@ -1,0 +1,28 @@
+// The rules in NOTES.md that compare two plans.
+
+part of cashup
+
+spec fn is_accepted(shop: Shop) -> Bool {
+  shop.tills.size <= max_tills and shop.deliveries.size <= max_deliveries and shop.is_valid()
+}
+
+spec fn differ_only_in_deliveries(a: Shop, b: Shop) -> Bool {
+  a.tills == b.tills and a.safe == b.safe and a.bag_sizes == b.bag_sizes and a.waits == b.waits
+}
+
+// Rule 12.
+pub proof fn deliveries_are_not_cash(a: Shop, b: Shop) {
+  require is_accepted(a), is_accepted(b), differ_only_in_deliveries(a, b)
+
+  claim if plan(a) returns one {
+    if plan(b) returns other {
+      one.floats == other.floats
+        and one.safe == other.safe
+        and one.deposit == other.deposit
+        and one.moves == other.moves
+    }
+  } by {
+    divisions_agree(a, b)
+    plans_agree(plan(a), plan(b), divide_all(a))
+  }
+}
