@@ -189,18 +189,43 @@ proof fn divisions_agree(a: Shop, b: Shop) {
   }
 }
 
+proof fn divided_floats_agree(a: Shop, b: Shop) {
+  require is_accepted(a), is_accepted(b), a.tills == b.tills, a.safe == b.safe
+
+  claim if divide_all(a) returns one {
+    if divide_all(b) returns other {
+      every i in 0..denomination_count {
+        one[i].floats == other[i].floats and one[i].minimums == other[i].minimums
+      }
+    }
+  }
+}
+
 proof fn plans_agree(one: Plan, other: Plan, divisions: [Division]) {
   require one.is_made_from(divisions), other.is_made_from(divisions)
   claim one.floats == other.floats and one.safe == other.safe and one.deposit == other.deposit
   claim one.moves == other.moves
 
+  floats_agree(one, other)
+  same_cash(one.safe, other.safe)
+  same_cash(one.deposit, other.deposit)
+}
+
+proof fn floats_agree(one: Plan, other: Plan) {
+  require one.floats.size == other.floats.size
+  require every d: Denomination {
+    every i, float in one.floats {
+      float.cash.count(d) == other.floats[i].cash.count(d)
+        and float.minimum.count(d) == other.floats[i].minimum.count(d)
+    }
+  }
+
+  claim one.floats == other.floats
+
   prove every i in 0..one.floats.size { one.floats[i] == other.floats[i] } by {
     same_cash(one.floats[i].cash, other.floats[i].cash)
     same_cash(one.floats[i].minimum, other.floats[i].minimum)
   }
-
-  same_cash(one.safe, other.safe)
-  same_cash(one.deposit, other.deposit)
 }
 
 proof fn same_cash(a: Cash, b: Cash) {
