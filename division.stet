@@ -87,6 +87,8 @@ pub fn divide(shop: Shop, d: Denomination) -> Division {
   needed = drawers.sum(drawer => drawer.minimum)
   bag_size = shop.bag_sizes.count(d)
   wait = shop.wait(d)
+
+  // These steps match the drawers with the lists in the rules.
   prove drawers.map(drawer => Int(drawer.counted)) == shop.counts(d)
   prove drawers.map(drawer => Int(drawer.minimum)) == minimums
 

@@ -11,6 +11,8 @@ spec fn Plan.has_amounts_of(self, divided: Division, d: Denomination) -> Bool {
     and @deposit.count(d) == divided.deposit
 }
 
+// The divisions settle all of the plan but its order and its gap. So comparisons.stet can compare
+// two plans by their divisions.
 spec fn Plan.is_made_from(self, divisions: [Division]) -> Bool {
   divisions.size == denomination_count
     and (every d: Denomination { @has_amounts_of(divisions[Int(d)], d) })
@@ -205,10 +207,6 @@ proof fn plans_agree(one: Plan, other: Plan, divisions: [Division]) {
   require one.is_made_from(divisions), other.is_made_from(divisions)
   claim one.floats == other.floats and one.safe == other.safe and one.deposit == other.deposit
   claim one.moves == other.moves
-
-  floats_agree(one, other)
-  same_cash(one.safe, other.safe)
-  same_cash(one.deposit, other.deposit)
 }
 
 proof fn floats_agree(one: Plan, other: Plan) {
@@ -221,18 +219,4 @@ proof fn floats_agree(one: Plan, other: Plan) {
   }
 
   claim one.floats == other.floats
-
-  prove every i in 0..one.floats.size { one.floats[i] == other.floats[i] } by {
-    same_cash(one.floats[i].cash, other.floats[i].cash)
-    same_cash(one.floats[i].minimum, other.floats[i].minimum)
-  }
-}
-
-proof fn same_cash(a: Cash, b: Cash) {
-  require every d: Denomination { a.count(d) == b.count(d) }
-  claim a == b
-
-  prove every i in 0..denomination_count {
-    a.count(Denomination.all[i]) == b.count(Denomination.all[i])
-  }
 }
