@@ -43,7 +43,8 @@ the latest day on which tonight's order can be due, and is 1 if it's zero or isn
   day from 1 to a billion. One with no pieces is accepted, but still needs a due day.
 - A delivery that's due on the wait's last day counts toward the order, and a later one doesn't.
 - An order can be over a billion pieces. It then has to be passed back as several deliveries.
-- There may be a billion deliveries, in any order. Passing more stops the call, as it does for tills.
+- There may be a billion deliveries, in any order. Passing more stops the call, as it does for
+  tills.
 - A till with no recent days is accepted if its floor has at least one piece, and otherwise refused.
 - A till keeps none of a denomination if its floor of it is zero and it gave none as change on any
   recent day. So a new till with no days gets only the denominations that its floor has.

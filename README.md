@@ -2,7 +2,8 @@
 
 A library for a C back-office program. It divides a South African grocer's counted notes and coins
 into a float (starting cash) for each till, the safe and a bank deposit. It also says which cash to
-move where, and what change to order. It keeps nothing between calls, so the cash book is yours.
+move where, what change to order, and whether the shop could run out before that comes. It keeps
+nothing between calls, so the cash book is yours.
 
 ## Build it, and run the demo
 
@@ -10,7 +11,8 @@ move where, and what change to order. It keeps nothing between calls, so the cas
     cc -O2 -iquote out hosts/c/cash_office.c out/cashup_rt.c out/libcashup.a -pthread -o out/cash_office
     out/cash_office
 
-That prints [an evening's closing sheet](hosts/c/cash_office.expected) for a shop with three tills.
+That prints [an evening's closing sheet](hosts/c/cash_office.expected) for a shop with three tills,
+a three-day wait for coins, a delivery on its way and a gap.
 
 ## Call it
 
@@ -27,10 +29,15 @@ int main(void) {
     // Its minimum is at least 40 R5 coins, however few it gave. A floor that isn't set is zero.
     .floor.pieces.data[cashup_Denomination_r5] = 40,
   };
+  // 40 R5 coins from an earlier order will be in the safe at the closing count on day 2.
+  cashup_Delivery delivery = {.cash.pieces.data[cashup_Denomination_r5] = 40, .due_day = 2};
   cashup_Shop shop = {
     .tills = {&till, 1},
     .safe.pieces.data[cashup_Denomination_r5] = 40,
     .bag_sizes.pieces.data = {100, 100, 100, 100, 50, 20, 100, 100, 100, 100, 100},
+    // Tonight's order of R5 coins will be due by day 3. A wait that isn't set is 1.
+    .waits.data[cashup_Denomination_r5] = 3,
+    .deliveries = {&delivery, 1},
   };
 
   cashup_PlanOrProblem made = cashup_plan(&shop);
@@ -41,9 +48,14 @@ int main(void) {
     return 1;
   }
 
-  // This prints "2 moves, and order 40 R5 coins".
+  // This prints "2 moves, and order 80 R5 coins".
   long long order = made.ok.order.pieces.data[cashup_Denomination_r5];
   printf("%zu moves, and order %lld R5 coins\n", made.ok.moves.size, order);
+
+  // This prints "may lack 36 R5 coins, from day 2".
+  long long gap = made.ok.gap.pieces.data[cashup_Denomination_r5];
+  long long day = made.ok.first_gap_day.data[cashup_Denomination_r5];
+  if (gap > 0) printf("may lack %lld R5 coins, from day %lld\n", gap, day);
   cashup_drop_Plan(&made.ok);
 }
 ```
@@ -56,12 +68,42 @@ little is then ordered. A floor stops its minimum from falling with them. Where 
 also best to pass the change that it should have given, if you know that.
 
 For a new till, pass a floor and no days. For a closed till, pass one day of zeros and no floor. If
-you fill in a `cashup_Till` a field at a time, zero it first, so that its floor is zero.
+you fill in a `cashup_Till` or a `cashup_Shop` a field at a time, zero it first, so that it has no
+floor, waits or deliveries but those that you set.
 
-A shop is refused if a count, a floor or a day's use is negative, a bag size is below 1, any of
-those is over a billion, or a till has no recent days and a floor of all zeros. Running out of
-memory ends the process, unless you make the call inside `cashup_TRY` (see out/cashup_rt.h). So does
-passing over a billion tills, or a denomination or a problem that isn't one of the header's.
+A shop is refused if a count, a floor or a day's use is negative, a bag size or a due day is below
+1, any of those is over a billion, a wait isn't from 0 to 7, or a till has no recent days and a
+floor of all zeros. Running out of memory ends the process, unless you make the call inside
+`cashup_TRY` (see out/cashup_rt.h). So does passing over a billion tills or deliveries, or a
+denomination or a problem that isn't one of the header's.
+
+## When change takes days to come
+
+Days are counted in closings, and day 1 is tomorrow. Change that's due on day 2 is in the safe at
+that day's closing count, so it first serves day 3.
+
+**Give each denomination a wait,** from 1 to 7. That's the latest day on which tonight's order can
+be due. One that's zero or isn't set is 1.
+- Where waits vary, as over a weekend, pass the longest one every night. A shorter one shrinks the
+  reserve, and banks change that the longer wait will need.
+- Set no wait for the large notes that customers bring in. It would only fill the safe.
+
+**Carry each order from night to night,** as a delivery, until it's in the safe's count. An order
+that isn't passed is ordered again.
+1. When you send an order, write down its pieces and the day that it's due. Parts that are due on
+   different days are separate deliveries. So are the parts of an order for over a billion pieces.
+2. Each night after that, take one off its due day, and pass it in `deliveries`.
+3. On the night that it's in the safe's count, stop passing it, or it's counted twice. That's
+   normally when its due day would be 0.
+
+So an order that's sent on Monday night for day 3 is passed on Tuesday as due on day 2, and on
+Wednesday as due on day 1. On Thursday it's in the safe's count, and isn't passed.
+
+If a delivery is late, pass it with its new day, or leave it out. One that's left out, or is now due
+after the wait, doesn't count toward the order, so tonight's order makes up for it.
+
+**Watch the gap.** It's the change that may have to be fetched by hand, in time for
+`first_gap_day`. Tonight's order can't be relied on to close it.
 
 ## How it decides
 
@@ -74,16 +116,24 @@ Each denomination is decided by itself.
 - **Shortage.** If the shop can't meet every minimum, the tills get all that there is. Each gets its
   share in proportion to the minimums, rounded down. That leaves over less than a piece for each
   till. To save moves, those aren't spread evenly, so one till may get them all.
-- **Deposit.** The safe keeps a reserve of up to the tills' minimums again. Above that, notes go to
-  the bank loose and coins in full bags. Coins that don't fill a bag stay in the safe.
-- **Order.** It's the fewest full bags or bundles that bring the whole shop up to twice the minimums.
+- **Deposit.** The safe keeps a reserve of up to the tills' minimums times the wait. Above that,
+  notes go to the bank loose and coins in full bags. Coins that don't fill a bag stay in the safe.
+- **Order.** It's the fewest full bags or bundles that bring what the shop keeps, plus the
+  deliveries due within the wait, up to the minimums times one more than the wait. A delivery that's
+  due on the wait's last day counts, and a later one doesn't.
+- **Gap.** By the end of day N, the shop may need N times the minimums. For that it has what it
+  keeps tonight, plus the deliveries due before day N. The gap is the most that it lacks on any day
+  from 1 to the wait, and `first_gap_day` is the first on which it lacks any. Both are zero if it
+  never does.
 - **Moves.** Cash goes straight from a place that has too much to one that has too little. Moves
   between the same two places are listed together.
 
 ## Limits
 
-- **An order that hasn't arrived is ordered again.** Each order is taken to arrive before the next
-  count, and nothing tells the library what's on its way. Check for that before you send another.
+- The library takes your word for what's on its way. A delivery that's still passed after it has
+  come, or that never will, makes the order and the gap too small.
+- The gap takes every day to be as busy as the minimums, with no change coming in from customers. So
+  the shop may lack less than it says, or more if a day is busier than that.
 - The bank charges the order to the shop's account, so no cash is held back to pay for it.
 - Notes are ordered by the bundle and banked loose, so most of a bundle may go back the next night.
   If you can get a note loose, pass a bag size of 1 for it.
@@ -92,7 +142,7 @@ Each denomination is decided by itself.
 ## What's proved
 
 These hold for every plan that `cashup_plan` returns. They're claimed of what you pass and get back,
-mostly in rules.stet and float_rules.stet.
+mostly in rules.stet, float_rules.stet and comparisons.stet.
 
 **Amounts**
 - Every counted note and coin ends up in exactly one till, the safe or the deposit.
@@ -103,16 +153,25 @@ mostly in rules.stet and float_rules.stet.
 - If the shop can meet every minimum, each till gets from its minimum to twice that. If it can't,
   each gets from its share, rounded down, to its minimum.
 - The deposit never cuts into the safe's reserve, and leaves no note and no full bag of coins above
-  it. So the shop keeps at most three times the minimums of any note, and none of one whose
-  minimums are all zero.
-- The order is the fewest full bags that bring what the shop keeps up to twice the minimums, and
-  nothing is both ordered and deposited.
+  it. So of any note, the shop keeps at most the minimums times two more than the wait, and none if
+  its minimums are all zero.
+- The order is the fewest full bags that bring what the shop keeps, plus the deliveries due within
+  the wait, up to the minimums times one more than the wait. Nothing is both ordered and deposited.
 - However little change the tills gave, none opens below its floor while there's some in the safe or
-  the deposit, and the order brings the shop to at least twice the floors.
+  the deposit. The order and the deliveries due within the wait bring the shop to at least the
+  floors times one more than the wait.
+
+**Waits, deliveries and the gap**
+- Whatever deliveries are passed, so long as they aren't refused, the floats, the safe, the deposit
+  and the moves are the same.
+- If tonight's order is added to the deliveries, due within the wait, a second plan orders nothing.
+- The waits change no minimum and no float.
+- The gap and its first day are exactly as described above. There's a gap from day 1 just when some
+  till opens below its minimum, and there's never a gap of something that's being deposited.
 
 **Which tills change**
-- While any of a denomination is left for the safe or the deposit, each till is topped up to just its
-  minimum, skimmed to just twice that, or else left alone.
+- While any of a denomination is left for the safe or the deposit, each till is topped up to just
+  its minimum, skimmed to just twice that, or else left alone.
 - When none is left, tills give or take no more than they have to, and in the order that NOTES.md
   gives, including its ties.
 - A denomination's count changes in as few tills as it can. No other floats within the bounds above
@@ -126,8 +185,9 @@ mostly in rules.stet and float_rules.stet.
 - Moves between the same two places are listed together.
 
 It's also proved that:
-- A shop is refused for just the reasons above, and a refusal names its first problem and where it is.
-- The limits on a number and on the tills are both a billion.
+- A shop is refused for just the reasons above, and a refusal names its first problem and where it
+  is.
+- The limits on a number, on the tills and on the deliveries are all a billion, and on a wait, 7.
 - Planning ends, no sum overflows and no index is out of range.
 - `cashup_value_in_cents` gives the exact value if that fits in 64 bits, and otherwise none.
 
@@ -135,8 +195,8 @@ It's also proved that:
 
 - "As few tills as it can" is for one denomination at a time. The number of moves, of trips and of
   drawers that are opened isn't always the least possible.
-- The limit of a billion tills is checked on every call. slow/till_limit.sh tests that check from C,
-  but no plan is made for that many.
+- The limits of a billion tills and a billion deliveries are checked on every call.
+  slow/till_limit.sh tests those checks from C, but makes no plan for that many.
 - They say nothing of time or memory. They rely on Stet's own libraries, and on the C caller passing
   good pointers and sizes.
 
@@ -145,7 +205,11 @@ It's also proved that:
 - That a place with some to give is paired with one that lacks just that many, which saves a move.
 - The order of the trips, and of the denominations in each.
 - A refusal's wording, and the labels.
-- That a floor that isn't set is zero.
-- The C interface and the demo, by test/hosts.sh. Its largest shop has 50,000 tills, and takes well
-  under a second. It also tests that a dropped plan leaks nothing, and that `cashup_TRY` survives
-  running out of memory.
+- That a floor or a wait that isn't set is zero, and that there are no deliveries unless they're
+  set.
+- What happens over many nights. Generated shops carry their orders for 20 nights, with each on time
+  and no day busier than the minimums. A till only opens short during the first night's wait, and
+  only on or after the first day of that night's gap.
+- The C interface and the demo, by test/hosts.sh. Its largest shop has 50,000 tills and as many
+  deliveries, and takes well under a second. It also tests that a dropped plan leaks nothing, and
+  that `cashup_TRY` survives running out of memory.
