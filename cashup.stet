@@ -5,7 +5,6 @@ part rules, comparisons, proofs/lemmas
 
 must not panic
 
-import arrays
 import ./cash { Cash, Denomination, denomination_count, max_count, max_deliveries, max_tills }
 import ./division { Division }
 import ./float_rules
@@ -75,7 +74,7 @@ export fn plan(shop: Shop) -> Plan fails Problem {
     order: Cash.filled_by(d => outlooks[Int(d)].order),
     moves: moves.in_working_order(all_moves),
     gap: Cash.filled_by(d => outlooks[Int(d)].gap),
-    first_gap_day: arrays.filled_by(i => outlooks[i].first_gap_day),
+    first_gap_day: Cash.filled_by(d => outlooks[Int(d)].first_gap_day).pieces,
   }
 
   prove every d: Denomination { keeps_the_rules(shop, made, d) } by {
