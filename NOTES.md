@@ -18,17 +18,18 @@ the latest day on which tonight's order can be due, and is 1 if it's zero or isn
 6. No note or coin is moved twice, and a denomination takes fewer moves than there are places whose
    count of it changes.
 7. We order the fewest full bags that bring what the shop keeps, plus the deliveries due within the
-   wait, up to the minimums times one more than the wait. We never order what we're depositing.
+   wait, up to the minimums times one more than the wait. We never order what we're depositing or
+   holding back.
 8. Each till starts with from its minimum to twice that. If the shop has too little for that, each
    gets at least its share in proportion to the minimums, rounded down, and at most its minimum.
 9. We never bank the safe's reserve, which is the minimums times the wait. We bank every note and
-   every full bag of coins that the safe would have above it.
+   every full bag of coins that the safe would have above it, except what rule 17 holds back.
 10. A till that's within rule 8's bounds is left alone, and one that isn't goes to the nearer bound.
     The only exceptions are to give to another till once the safe has run out, and to take the last
     pieces of a scarce denomination.
 11. No other plan that keeps rules 1, 4 and 8 changes fewer tills' counts of a denomination.
 12. Change on its way is never treated as cash in hand. Whatever deliveries are passed, the floats,
-    the safe, the deposit and the moves are the same.
+    the safe, the deposit, what's held back and the moves are the same.
 13. Nothing is ordered twice. If we add tonight's order to the deliveries, due within the wait, and
     plan again, nothing is ordered.
 14. The wait changes no minimum and no float.
@@ -36,11 +37,22 @@ the latest day on which tonight's order can be due, and is 1 if it's zero or isn
     the deliveries due before day N, and not tonight's order. The gap is the most that it lacks on
     any day from 1 to the wait, and comes with the first of those days on which it lacks any. Both
     are zero if it never does. The gap changes nothing else in the plan.
+16. The deposit is never worth more than a deposit limit that's set. One that's zero or isn't set
+    means no limit.
+17. We start from what we'd deposit with no limit. Going from R200 down to 10c, we deposit as much
+    of each as can still go within the limit, even where another mix would come closer to it. The
+    rest is held back. It ends up in the safe, is in the plan's count of the safe, and is reported.
+18. The deposit limit changes no minimum, float, order or gap. If the whole deposit is within it, or
+    worth exactly the limit, the plan is the same as with no limit, and nothing is held back.
 
 ## Other rules
 - A floor is from 0 to a billion pieces of each denomination, and is zero if it isn't set.
 - A wait is from 0 to 7. A delivery has from 0 to a billion pieces of each denomination, and a due
   day from 1 to a billion. One with no pieces is accepted, but still needs a due day.
+- A deposit limit is from 0 to a billion cents.
+- Under a limit, coins still go only in full bags, so they're held back in full bags too. Notes go
+  loose. The reserve, and coins that don't fill a bag, aren't counted as held back.
+- What's held back goes straight to the safe, or stays there. It never passes through the deposit.
 - A delivery that's due on the wait's last day counts toward the order, and a later one doesn't.
 - An order can be over a billion pieces. It then has to be passed back as several deliveries.
 - There may be a billion deliveries, in any order. Passing more stops the call, as it does for
@@ -63,6 +75,6 @@ the latest day on which tonight's order can be due, and is 1 if it's zero or isn
 - Moves are listed by where they come from and then where they go: the tills in order, the safe and
   then the deposit. Within a trip, they go from the smallest denomination up.
 - A refusal names only the first problem, going through the tills, the safe, the bag sizes, the
-  waits and then the deliveries. In a till, it's the count, the floor and then the days. In a
-  delivery, it's the counts and then the due day. Tills, days and deliveries go in the order that
-  they were passed, and denominations from the smallest up.
+  waits, the deliveries and then the deposit limit. In a till, it's the count, the floor and then
+  the days. In a delivery, it's the counts and then the due day. Tills, days and deliveries go in
+  the order that they were passed, and denominations from the smallest up.
