@@ -1,4 +1,6 @@
 import ./cash { Cash, Denomination }
+import ./cashup
+import ./shop { Shop }
 
 // Returns cash that has the given counts, and none of anything else.
 pub fn cash_of(counts: [(Denomination, Int)]) -> Cash {
@@ -14,3 +16,9 @@ pub const usual_bags = Cash { pieces: [100, 100, 100, 50, 50, 20, 100, 100, 100,
 pub fn days_of(days: [(Denomination, Int)]) -> [Int; 11] { cash_of(days).pieces }
 
 pub fn r5s(count: Int) -> Cash { cash_of([(:r5, count)]) }
+
+// Returns the line that the clerk is shown for a shop that gets no plan.
+pub fn refusal_of(refused: Shop) -> Text {
+  _ = cashup.plan(refused) catch problem { return shop.describe(problem) }
+  panic("the shop got a plan")
+}

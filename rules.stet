@@ -7,6 +7,7 @@ part of cashup
 // turned good shops away. These are the limits that README.md promises.
 claim max_count == 1_000_000_000 and max_tills == 1_000_000_000
 claim max_deliveries == 1_000_000_000 and shop.max_wait == 7
+claim shop.max_deposit_limit == 1_000_000_000
 
 spec fn keeps_the_rules(shop: Shop, plan: Plan, d: Denomination) -> Bool {
   has_minimums(shop, plan, d)

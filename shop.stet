@@ -9,6 +9,9 @@ export const max_wait = 7
 
 pub type Wait = Int where 1 <= it <= max_wait
 
+// The largest deposit limit, in cents.
+export const max_deposit_limit = 1_000_000_000
+
 pub data Till {
   // What's in the drawer at closing time.
   counted: Cash,
@@ -48,6 +51,10 @@ pub data Shop {
 
   // The change that's on its way, in any order. There's none if this isn't set.
   deliveries: [Delivery] = [],
+
+  // The most that the deposit may be worth, in cents, up to max_deposit_limit. There's no limit if
+  // this is zero or isn't set. For a night with no collection, pass 1.
+  deposit_limit: Int = 0,
 }
 
 // Where a bad number is. Tills, days and deliveries are indexes into what the caller passed, so
@@ -57,8 +64,8 @@ pub data UseAt { till: Size, day: Size, denomination: Denomination }
 pub data DeliveryAt { delivery: Size, denomination: Denomination }
 
 // Why no plan was made. A count, a floor or a day's use has to be from 0 to max_count, and a bag
-// size or a due day from 1. A wait has to be from 0 to max_wait. New cases go last, so that the
-// others keep their numbers in C.
+// size or a due day from 1. A wait has to be from 0 to max_wait, and the deposit limit from 0 to
+// max_deposit_limit. New cases go last, so that the others keep their numbers in C.
 pub type Problem =
   | bad_till_count(CountAt)
   | bad_use(UseAt)
@@ -69,6 +76,7 @@ pub type Problem =
   | bad_wait(Denomination)
   | bad_delivery_count(DeliveryAt)
   | bad_due_day(Size)
+  | bad_deposit_limit
 
 // Returns a line to show the clerk. It numbers the tills, the days and the deliveries from 1.
 export fn describe(problem: Problem) -> Text {
@@ -86,6 +94,7 @@ export fn describe(problem: Problem) -> Text {
     :bad_delivery_count(at) =>
       "delivery {at.delivery + 1}'s count of {at.denomination.label} {allowed}"
     :bad_due_day(delivery) => "delivery {delivery + 1}'s due day has to be from 1 to {max_count}"
+    :bad_deposit_limit => "the deposit limit has to be from 0 to {max_deposit_limit}"
   }
 }
 
@@ -122,7 +131,8 @@ pub spec fn Shop.is_valid(self) -> Bool {
     and is_within(@safe, 0)
     and is_within(@bag_sizes, 1)
     and (every d: Denomination { @has_valid_wait(d) })
-    and every delivery in @deliveries { delivery.is_valid() }
+    and (every delivery in @deliveries { delivery.is_valid() })
+    and 0 <= @deposit_limit <= max_deposit_limit
 }
 
 // The denomination's number is out of range, and no smaller denomination's is.
@@ -149,7 +159,7 @@ pub spec fn Till.has_first(self, problem: Problem, till: Int) -> Bool {
       and (every day in 0..at.day { is_within(@recent_days[day], 0) })
       and is_first_outside(@recent_days[at.day], 0, at.denomination)
     :bad_safe_count(_) | :bad_bag_size(_) | :bad_wait(_) => false
-    :bad_delivery_count(_) | :bad_due_day(_) => false
+    :bad_delivery_count(_) | :bad_due_day(_) | :bad_deposit_limit => false
   }
 }
 
@@ -164,7 +174,7 @@ pub spec fn Delivery.has_first(self, problem: Problem, delivery: Int) -> Bool {
 }
 
 // The shop has this problem, and no earlier one. The tills come first, then the safe, the bag
-// sizes, the waits and the deliveries.
+// sizes, the waits, the deliveries and the deposit limit.
 pub spec fn Shop.has_first(self, problem: Problem) -> Bool {
   are_tills_valid = every till in @tills { till.is_valid() }
   is_cash_valid = are_tills_valid and is_within(@safe, 0) and is_within(@bag_sizes, 1)
@@ -183,6 +193,10 @@ pub spec fn Shop.has_first(self, problem: Problem) -> Bool {
       and any i, delivery in @deliveries {
         delivery.has_first(problem, i) and every earlier in 0..i { @deliveries[earlier].is_valid() }
       }
+    :bad_deposit_limit => is_cash_valid
+      and (every d: Denomination { @has_valid_wait(d) })
+      and (every delivery in @deliveries { delivery.is_valid() })
+      and not 0 <= @deposit_limit <= max_deposit_limit
   }
 }
 
@@ -199,6 +213,7 @@ pub fn Shop.validate(self) fails Problem {
   }
 
   for index, delivery in @deliveries { delivery.validate(index) }
+  if not 0 <= @deposit_limit <= max_deposit_limit { fail :bad_deposit_limit }
 }
 
 fn Till.validate(self, till: Size) fails Problem {

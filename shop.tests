@@ -70,6 +70,14 @@ test "a due day has to be from 1 to a billion, even if the delivery is empty" {
   expect validate_second(Delivery { cash: no_cash, due_day }) fails :bad_due_day(1)
 }
 
+test "a deposit limit has to be from 0 to a billion" {
+  empty = Shop { tills: [], safe: no_cash, bag_sizes: usual_bags }
+  expect Shop { ..empty, deposit_limit: each(0, 1, 1_000_000_000) }.validate() succeeds
+
+  deposit_limit = each(-1, 1_000_000_001, Int.min_value(), Int.max_value())
+  expect Shop { ..empty, deposit_limit }.validate() fails :bad_deposit_limit
+}
+
 test "a till with no recent days and no floor is refused" {
   expect validate_with(Till { counted: no_cash, recent_days: [] }) fails :no_recent_days(1)
 }

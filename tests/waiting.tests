@@ -1,7 +1,7 @@
 // Plans for change that takes days to come.
 
 import /cashup { Float, Plan }
-import /helpers { cash_of, days_of, no_cash, r5s, usual_bags }
+import /helpers { cash_of, days_of, no_cash, r5s, refusal_of, usual_bags }
 import /moves { Move }
 import /shop { Delivery, Shop, Till }
 
@@ -115,11 +115,6 @@ test "the largest floor with the longest wait is ordered eight times over" {
   expect again.order == no_cash
 }
 
-fn refusal(refused: Shop) -> Text {
-  _ = cashup.plan(refused) catch problem { return shop.describe(problem) }
-  panic("the shop got a plan")
-}
-
 test "a refusal goes through the bag sizes, the waits, and then a delivery's counts and due day" {
   deliveries = [r5s_due(20, day: 1), r5s_due(-1, day: 0)]
   waits = days_of([(:r2, -1), (:r5, 8)])
@@ -127,13 +122,13 @@ test "a refusal goes through the bag sizes, the waits, and then a delivery's cou
 
   var bag_sizes = usual_bags
   bag_sizes.pieces[10] = 0
-  expect refusal(Shop { ..bad, bag_sizes })
+  expect refusal_of(Shop { ..bad, bag_sizes })
     == "the bag size for R200 has to be from 1 to 1000000000"
-  expect refusal(bad) == "the wait for R2 has to be from 0 to 7"
+  expect refusal_of(bad) == "the wait for R2 has to be from 0 to 7"
 
   no_waits = Shop { ..bad, waits: days_of([]) }
-  expect refusal(no_waits) == "delivery 2's count of R5 has to be from 0 to 1000000000"
-  expect refusal(Shop { ..no_waits, deliveries: [r5s_due(20, day: 1), r5s_due(0, day: 0)] })
+  expect refusal_of(no_waits) == "delivery 2's count of R5 has to be from 0 to 1000000000"
+  expect refusal_of(Shop { ..no_waits, deliveries: [r5s_due(20, day: 1), r5s_due(0, day: 0)] })
     == "delivery 2's due day has to be from 1 to 1000000000"
 }
 
@@ -141,8 +136,8 @@ test "a refusal names the first bad delivery, and its smallest denomination" {
   miscounted = Delivery { cash: cash_of([(:c20, -1), (:r5, -1)]), due_day: 1 }
   undated = r5s_due(20, day: 0)
   empty = Shop { tills: [], safe: no_cash, bag_sizes: usual_bags }
-  expect refusal(Shop { ..empty, deliveries: [miscounted, undated] })
+  expect refusal_of(Shop { ..empty, deliveries: [miscounted, undated] })
     == "delivery 1's count of 20c has to be from 0 to 1000000000"
-  expect refusal(Shop { ..empty, deliveries: [undated, miscounted] })
+  expect refusal_of(Shop { ..empty, deliveries: [undated, miscounted] })
     == "delivery 1's due day has to be from 1 to 1000000000"
 }

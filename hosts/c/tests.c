@@ -222,13 +222,19 @@ static void test_bad_waits_and_deliveries(void) {
   EXPECT(made.failed.bad_due_day == 1);
 }
 
+static void test_bad_deposit_limit(void) {
+  cashup_Shop shop = {.bag_sizes = bag_sizes, .deposit_limit = cashup_max_deposit_limit + 1};
+  cashup_PlanOrProblem made = cashup_plan(&shop);
+  EXPECT(made.kind == cashup_PlanOrProblem_failed && made.failed.kind == cashup_Problem_bad_deposit_limit);
+}
+
 static void test_unknown_cases(void) {
   static cashup_Str label;
   EXPECT(cashup_TRY(NULL, label = cashup_label(cashup_Denomination_r200)) == cashup_RETURNED);
   EXPECT(label.size == 4 && memcmp(label.data, "R200", 4) == 0);
   EXPECT(cashup_TRY(NULL, cashup_label(cashup_denomination_count)) == cashup_PANICKED);
 
-  cashup_Problem problem = {.kind = cashup_Problem_bad_due_day + 1};
+  cashup_Problem problem = {.kind = cashup_Problem_bad_deposit_limit + 1};
   EXPECT(cashup_TRY(NULL, cashup_describe(&problem)) == cashup_PANICKED);
 }
 
@@ -270,6 +276,7 @@ int main(int argc, char **argv) {
   test_refusals();
   test_new_till();
   test_bad_waits_and_deliveries();
+  test_bad_deposit_limit();
   test_unknown_cases();
   test_memory();
 
