@@ -5,6 +5,7 @@ part rules, comparisons, proofs/lemmas
 
 must not panic
 
+import ./carrier
 import ./cash { Cash, Denomination, denomination_count, max_count, max_deliveries, max_tills }
 import ./division { Division }
 import ./float_rules
@@ -19,7 +20,7 @@ pub data Plan {
   // One for each till, in the order that they were passed in.
   floats: List<Float>,
 
-  // What stays in the safe.
+  // What stays in the safe, including what's held back.
   safe: Cash,
 
   // What goes to the bank.
@@ -39,6 +40,9 @@ pub data Plan {
   // For each denomination, the first day on which the shop may lack any, or zero if it has no gap.
   // Day 1 is tomorrow.
   first_gap_day: [Int; denomination_count],
+
+  // What would have gone to the bank but for the deposit limit. It's already counted in `safe`.
+  held_back: Cash,
 }
 
 // Makes tomorrow's plan from tonight's counts.
@@ -62,19 +66,23 @@ export fn plan(shop: Shop) -> Plan fails Problem {
     outlook.look_ahead(shop, Denomination.all[i], divisions[i].kept, divisions[i].needed)
   })
 
-  all_moves = gather_moves(divisions)
+  surplus = Cash.filled_by(d => divisions[Int(d)].deposit)
+  held_back = carrier.hold_back(surplus, shop.bag_sizes, shop.deposit_limit)
+
+  all_moves = gather_moves(divisions, held_back)
   spec unsorted = all_moves
   made = Plan {
     floats: List.filled_by(shop.tills.size, till => Float {
       cash: Cash.filled_by(d => divisions[Int(d)].floats[till]),
       minimum: Cash.filled_by(d => divisions[Int(d)].minimums[till]),
     }),
-    safe: Cash.filled_by(d => divisions[Int(d)].safe),
-    deposit: Cash.filled_by(d => divisions[Int(d)].deposit),
+    safe: Cash.filled_by(d => divisions[Int(d)].safe + held_back.count(d)),
+    deposit: Cash.filled_by(d => surplus.count(d) - held_back.count(d)),
     order: Cash.filled_by(d => outlooks[Int(d)].order),
     moves: moves.in_working_order(all_moves),
     gap: Cash.filled_by(d => outlooks[Int(d)].gap),
     first_gap_day: Cash.filled_by(d => outlooks[Int(d)].first_gap_day).pieces,
+    held_back,
   }
 
   prove every d: Denomination { keeps_the_rules(shop, made, d) } by {
@@ -84,7 +92,7 @@ export fn plan(shop: Shop) -> Plan fails Problem {
     warning_follows(shop, made, d)
     floats_follow(shop, made, d, divisions[Int(d)])
     fewest_follows(shop, made, d)
-    moves_follow(shop, made, d, divisions[Int(d)])
+    moves_follow(shop, made, d, divisions[Int(d)], moves_of(unsorted, d))
   }
 
   made
@@ -97,20 +105,23 @@ fn divide_all(shop: Shop) -> List<Division> {
   List.filled_by(denomination_count, i => division.divide(shop, Denomination.all[i]))
 }
 
-fn gather_moves(divisions: [Division]) -> List<Move> {
-  proved require divisions.size == denomination_count
-  proved require every i, divided in divisions {
-    every move in divided.moves { move.denomination == Denomination.all[i] }
-  }
+fn gather_moves(divisions: [Division], held_back: Cash) -> List<Move> {
+  proved require can_hold_back(divisions, held_back)
 
-  claim every d: Denomination { moves_of(result, d) == divisions[Int(d)].moves }
+  claim every d: Denomination {
+    divisions[Int(d)].changes.holding_back(held_back.count(d)).are_made_by(moves_of(result, d))
+  }
 
   var all = List<Move>()
   for at, divided in divisions {
-    invariant every d: Denomination { Int(d) >= at or moves_of(all, d) == divisions[Int(d)].moves }
+    invariant every d: Denomination {
+      Int(d) >= at
+        or divisions[Int(d)].changes.holding_back(held_back.count(d)).are_made_by(moves_of(all, d))
+    }
+
     invariant every d: Denomination { Int(d) < at or moves_of(all, d).size == 0 }
 
-    all.extend(divided.moves)
+    all.extend(divided.changes.holding_back(held_back.pieces[at]).moves(Denomination.all[at]))
   }
 
   all

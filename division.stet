@@ -1,6 +1,6 @@
 // Divides one denomination among the tills, the safe and the deposit. Each denomination is decided
 // by itself, since one never stands in for another. Change on its way isn't cash in hand, so
-// nothing here looks at the deliveries.
+// nothing here looks at the deliveries. The amounts are those with no deposit limit.
 
 must not panic
 
@@ -8,7 +8,7 @@ import ./bank
 import ./cash { Denomination, max_tills }
 import ./float_rules
 import ./floats { Drawer }
-import ./moves { Changes, Move }
+import ./moves { Changes }
 import ./shop { Shop }
 
 pub data Division {
@@ -17,7 +17,6 @@ pub data Division {
   safe: Int,
   deposit: Int,
   changes: Changes,
-  moves: List<Move>,
 
   // The floats and the safe together, and the sum of the minimums.
   kept: bank.Total,
@@ -48,7 +47,6 @@ pub spec fn Division.is_right_for(self, shop: Shop, d: Denomination) -> Bool {
     and @safe < wait * needed + (if d.is_coin { bag_size } else { 1 })
     and @kept == total - @deposit
     and @needed == needed
-    and (every move in @moves { move.denomination == d })
 }
 
 pub spec fn Division.disturbs_little(self, shop: Shop, d: Denomination) -> Bool {
@@ -58,14 +56,13 @@ pub spec fn Division.disturbs_little(self, shop: Shop, d: Denomination) -> Bool 
   float_rules.disturb_little(@floats, shop.counts(d), @minimums, total)
 }
 
-// The moves take each place from what was counted there to what it should have.
+// The changes take each place from what was counted there to what it should have.
 pub spec fn Division.is_reached(self, shop: Shop, d: Denomination) -> Bool {
   @changes.tills.size == shop.tills.size
     and @floats.size == shop.tills.size
     and (every i, till in shop.tills { @changes.tills[i] == @floats[i] - till.counted.count(d) })
     and @changes.safe == @safe - shop.safe.count(d)
     and @changes.deposit == @deposit
-    and @changes.are_made_by(@moves)
 }
 
 pub fn divide(shop: Shop, d: Denomination) -> Division {
@@ -103,14 +100,5 @@ pub fn divide(shop: Shop, d: Denomination) -> Division {
     deposit,
   }
 
-  Division {
-    minimums,
-    floats: made_up,
-    safe,
-    deposit,
-    changes,
-    moves: changes.moves(d),
-    kept: total - deposit,
-    needed,
-  }
+  Division { minimums, floats: made_up, safe, deposit, changes, kept: total - deposit, needed }
 }

@@ -37,19 +37,28 @@ pub spec fn gain(moves: [Move], place: Place) -> Int {
   })
 }
 
+pub spec fn Changes.can_be_made(self) -> Bool {
+  @safe > Int.min_value()
+    and @deposit > Int.min_value()
+    and (every change in @tills { change > Int.min_value() })
+    and @tills.sum() + @safe + @deposit == 0
+}
+
 pub spec fn Changes.are_made_by(self, moves: [Move]) -> Bool {
   (every place: Place { gain(moves, place) == @at(place) })
     and (every move in moves { move.count > 0 and @at(move.from) < 0 and @at(move.to) > 0 })
     and (moves.size == 0 or moves.size < @count_changing())
 }
 
+// Returns the changes once `count` pieces that were for the deposit are for the safe instead.
+pub fn Changes.holding_back(self, count: Int) -> Changes {
+  Changes { tills: @tills, safe: @safe + count, deposit: @deposit - count }
+}
+
 // Returns moves that make the changes.
 pub fn Changes.moves(self, denomination: Denomination) -> List<Move> {
   require @tills.size <= max_tills
-  proved require @safe > Int.min_value(),
-    @deposit > Int.min_value(),
-    every change in @tills { change > Int.min_value() }
-  proved require @tills.sum() + @safe + @deposit == 0
+  proved require @can_be_made()
 
   claim @are_made_by(result)
   claim every move in result { move.denomination == denomination }

@@ -7,21 +7,29 @@ spec fn Plan.has_amounts_of(self, divided: Division, d: Denomination) -> Bool {
     and @floats.size == divided.minimums.size
     and (every i, float in @floats { float.cash.count(d) == divided.floats[i] })
     and (every i, float in @floats { float.minimum.count(d) == divided.minimums[i] })
-    and @safe.count(d) == divided.safe
-    and @deposit.count(d) == divided.deposit
+    and 0 <= @held_back.count(d) <= divided.deposit
+    and @safe.count(d) == divided.safe + @held_back.count(d)
+    and @deposit.count(d) == divided.deposit - @held_back.count(d)
 }
 
-// The divisions settle all of the plan but its order and its gap. So comparisons.stet can compare
-// two plans by their divisions.
+spec fn can_hold_back(divisions: [Division], held_back: Cash) -> Bool {
+  divisions.size == denomination_count and every i, divided in divisions {
+    divided.changes.tills.size <= max_tills
+      and divided.changes.can_be_made()
+      and 0 <= held_back.pieces[i] <= divided.changes.deposit
+      and divided.changes.safe + held_back.pieces[i] <= Int.max_value()
+  }
+}
+
+// The divisions and what's held back settle all of the plan but its order and its gap. So
+// comparisons.stet can compare two plans by those.
 spec fn Plan.is_made_from(self, divisions: [Division]) -> Bool {
   divisions.size == denomination_count
     and (every d: Denomination { @has_amounts_of(divisions[Int(d)], d) })
-    and (every i, divided in divisions {
-      every move in divided.moves { move.denomination == Denomination.all[i] }
-    })
-    and gather_moves(divisions) returns _
-    and moves.in_working_order(gather_moves(divisions)) returns _
-    and @moves == moves.in_working_order(gather_moves(divisions))
+    and can_hold_back(divisions, @held_back)
+    and gather_moves(divisions, @held_back) returns _
+    and moves.in_working_order(gather_moves(divisions, @held_back)) returns _
+    and @moves == moves.in_working_order(gather_moves(divisions, @held_back))
 }
 
 proof fn amounts_follow(shop: Shop, plan: Plan, d: Denomination, divided: Division) {
@@ -141,17 +149,18 @@ proof fn fits_leeways(shop: Shop, plan: Plan, d: Denomination) {
   claim floats.sum() <= total and (total >= minimums_of(plan, d).sum() or floats.sum() == total)
 }
 
-proof fn moves_follow(shop: Shop, plan: Plan, d: Denomination, divided: Division) {
+proof fn moves_follow(shop: Shop, plan: Plan, d: Denomination, divided: Division, found: [Move]) {
   require shop.is_valid(), divided.is_reached(shop, d), plan.has_amounts_of(divided, d)
-  require accounts_for_all(shop, plan, d), is_permutation(moves_of(plan.moves, d), divided.moves)
+  require accounts_for_all(shop, plan, d), is_permutation(moves_of(plan.moves, d), found)
+  require divided.changes.holding_back(plan.held_back.count(d)).are_made_by(found)
 
   claim moves_reach_the_plan(shop, plan, d)
   claim never_overdraws(shop, plan, d)
   claim moves_are_few(shop, plan, d)
 
   spec list = moves_of(plan.moves, d)
-  spec changes = divided.changes
-  reordering_is_harmless(changes, divided.moves, list)
+  spec changes = divided.changes.holding_back(plan.held_back.count(d))
+  reordering_is_harmless(changes, found, list)
 
   prove every place: Place {
     received(list, place) == max(changes.at(place), 0)
