@@ -7,6 +7,7 @@ import /moves { Place }
 import /shop { Delivery, Shop, Till }
 
 const first_note = 6
+const cents = [10, 20, 50, 100, 200, 500, 1_000, 2_000, 5_000, 10_000, 20_000]
 
 // A shop's numbers, in a form that owns its recent days. The last drawer is the safe.
 data Evening {
@@ -16,6 +17,7 @@ data Evening {
   bag_sizes: Cash,
   waits: [Int; 11] = [0; 11],
   deliveries: List<Delivery> = [],
+  deposit_limit: Int = 0,
 }
 
 fn Evening.wait(self, d: Int) -> Int {
@@ -39,8 +41,11 @@ fn Evening.plan(self) -> Plan {
     bag_sizes: @bag_sizes,
     waits: @waits,
     deliveries: @deliveries,
+    deposit_limit: @deposit_limit,
   })
 }
+
+fn worth(amount: Cash) -> Int { List.filled_by(11, d => amount.pieces[d] * cents[d]).sum() }
 
 fn random_cash(edit rng: random.Rng, least: Int, most: Int) -> Cash {
   var cash = Cash { pieces: [least; 11] }
@@ -82,6 +87,17 @@ fn random_evening(seed: u32) -> Evening {
       cash: random_cash(edit rng, 0, scale),
       due_day: 1 + rng.below(9),
     })
+  }
+
+  // Half of the shops have a limit, which is near their whole deposit's worth or anywhere below it.
+  if rng.below(2) == 0 {
+    whole = worth(evening.plan().deposit)
+    limit = if rng.below(4) == 0 { whole - 1 + rng.below(3) } else { rng.below(whole + 1) }
+    evening.deposit_limit = if 1 <= limit <= 1_000_000_000 {
+      limit
+    } else {
+      1 + rng.below(1_000_000_000)
+    }
   }
 
   evening
@@ -148,7 +164,8 @@ test "the amounts are the ones that README.md describes" (seed: u32) {
 
     wait = evening.wait(d)
     surplus = max(total - floats.sum() - needed * wait, 0)
-    expect plan.deposit.pieces[d] == if d < first_note { surplus - surplus % bag } else { surplus }
+    expect plan.deposit.pieces[d] + plan.held_back.pieces[d]
+      == if d < first_note { surplus - surplus % bag } else { surplus }
 
     // The clerk runs the shop forward through the wait, with every day as busy as it could be.
     var balance = floats.sum() + plan.safe.pieces[d], gap = 0, first_gap_day = 0
@@ -164,7 +181,47 @@ test "the amounts are the ones that README.md describes" (seed: u32) {
   }
 }
 
-test "counting again after the moves finds nothing more to do" (seed: u32) {
+test "the deposit is what a clerk would pack, a note or a bag at a time from R200 down" (
+  seed: u32,
+) {
+  evening = random_evening(seed)
+  var left = Evening { ..evening, deposit_limit: 0 }.plan().deposit
+  var packed = Cash { pieces: [0; 11] }, packed_cents = 0
+
+  if evening.deposit_limit == 0 { swap(edit left, edit packed) }
+  for d in reverse 0..11 {
+    lot = if d < first_note { evening.bag_sizes.pieces[d] } else { 1 }
+    while left.pieces[d] > 0 and packed_cents + lot * cents[d] <= evening.deposit_limit {
+      left.pieces[d] -= lot
+      packed.pieces[d] += lot
+      packed_cents += lot * cents[d]
+    }
+  }
+
+  plan = evening.plan()
+  expect plan.deposit == packed and plan.held_back == left
+}
+
+test "a limit changes only the safe, the deposit and the moves, and only if it's exceeded" (
+  seed: u32,
+) {
+  evening = random_evening(seed)
+  plan = evening.plan()
+  without = Evening { ..evening, deposit_limit: 0 }.plan()
+  expect without.held_back == Cash { pieces: [0; 11] }
+  if evening.deposit_limit == 0 or worth(without.deposit) <= evening.deposit_limit {
+    expect plan == without
+  } else {
+    expect worth(plan.deposit) <= evening.deposit_limit
+    expect plan.floats == without.floats and plan.order == without.order
+    expect plan.gap == without.gap and plan.first_gap_day == without.first_gap_day
+    expect plan.safe == Cash.filled_by(d => without.safe.count(d) + plan.held_back.count(d))
+  }
+}
+
+test "counting again after the moves finds nothing more to do, but bank what was held back" (
+  seed: u32,
+) {
   evening = random_evening(seed)
   plan = evening.plan()
   drawers = plan.floats.map(float => float.cash) + [plan.safe]
@@ -172,8 +229,10 @@ test "counting again after the moves finds nothing more to do" (seed: u32) {
   // At the largest scale, a drawer can end up with more than a caller may pass in.
   if drawers.any(drawer => drawer.pieces.any(count => count > cash.max_count)) { return }
 
-  again = Evening { ..evening, drawers }.plan()
-  expect again.moves.is_empty() and again.order == plan.order
+  again = Evening { ..evening, drawers, deposit_limit: 0 }.plan()
+  expect again.deposit == plan.held_back and again.order == plan.order
+  expect again.moves.all(move => move.from == :safe and move.to == :deposit)
+  expect again.moves.size == plan.held_back.pieces.count(count => count > 0)
 }
 
 test "a floor gives the same plan as one more day of that much change" (seed: u32) {
