@@ -119,6 +119,32 @@ static void expect_order_and_gap(const cashup_Shop *shop, const cashup_Plan *pla
   }
 }
 
+// Compares the plan with the same shop's plan with no limit.
+static void expect_limit_kept(const cashup_Shop *shop, const cashup_Plan *plan) {
+  static const int64_t cents[] = {10, 20, 50, 100, 200, 500, 1000, 2000, 5000, 10000, 20000};
+  if (shop->deposit_limit == 0) {
+    EXPECT(memcmp(&plan->held_back, &(cashup_Cash){0}, sizeof plan->held_back) == 0);
+    return;
+  }
+
+  cashup_Shop unlimited = *shop;
+  unlimited.deposit_limit = 0;
+  cashup_PlanOrProblem whole = cashup_plan(&unlimited);
+  EXPECT(whole.kind == cashup_PlanOrProblem_ok);
+
+  int64_t room = shop->deposit_limit;
+  for (int d = cashup_denomination_count - 1; d >= 0; d--) {
+    int64_t going = plan->deposit.pieces.data[d], held = plan->held_back.pieces.data[d];
+    EXPECT(held >= 0 && going + held == whole.ok.deposit.pieces.data[d]);
+    EXPECT(plan->safe.pieces.data[d] == whole.ok.safe.pieces.data[d] + held);
+
+    room -= going * cents[d];
+    int64_t lot = d <= cashup_Denomination_r5 ? bag_sizes.pieces.data[d] : 1;
+    EXPECT(room >= 0 && (held == 0 || room < lot * cents[d]));
+  }
+  cashup_drop_Plan(&whole.ok);
+}
+
 static void expect_good_plan(const cashup_Shop *shop) {
   cashup_PlanOrProblem made = cashup_plan(shop);
   EXPECT(made.kind == cashup_PlanOrProblem_ok);
@@ -126,6 +152,7 @@ static void expect_good_plan(const cashup_Shop *shop) {
   expect_fair_and_bagged(&made.ok);
   expect_minimums(shop, &made.ok);
   expect_order_and_gap(shop, &made.ok);
+  expect_limit_kept(shop, &made.ok);
   cashup_drop_Plan(&made.ok);
 }
 
@@ -148,6 +175,11 @@ static void test_random_shop(size_t till_count, int64_t most_counted, int64_t mo
   }
   shop.waits = random_cash(cashup_max_wait).pieces;
   shop.deliveries = (cashup_DeliverySlice){deliveries, till_count};
+  expect_good_plan(&shop);
+
+  // And with a deposit limit, which in the largest shops is the largest that's allowed.
+  int64_t limit = 1 + random_cash(most_counted * 100000).pieces.data[0];
+  shop.deposit_limit = limit < cashup_max_deposit_limit ? limit : cashup_max_deposit_limit;
   expect_good_plan(&shop);
 
   free(deliveries);
