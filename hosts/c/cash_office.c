@@ -34,6 +34,7 @@ static const cashup_Shop shop = {
   .bag_sizes = CASH(100, 100, 100, 100,  50, 20, 100, 100, 100, 100, 100),
   .waits     = {{     3,   3,   3,   3,   3,  3,   0,   0,   0,   0,   0}},
   .deliveries = {deliveries, sizeof deliveries / sizeof deliveries[0]},
+  .deposit_limit = 25000 * 100,  // The carrier insures R25,000.
 };
 
 static void print_label(cashup_Denomination denomination, int width) {
@@ -111,6 +112,13 @@ static void print_amounts(const cashup_Plan *plan) {
   puts("* below the till's minimum");
 }
 
+// Prints the deposit limit, and what it leaves for another collection.
+static void print_limit(const cashup_Plan *plan) {
+  print_row("held", &plan->held_back, NULL);
+  printf("The deposit limit is R%" PRId64 ".%02" PRId64 ". What it held back is counted in the safe.\n",
+         shop.deposit_limit / 100, shop.deposit_limit % 100);
+}
+
 // Prints the change that's still to come, and what the shop may lack in the meantime.
 static void print_outlook(const cashup_Plan *plan) {
   print_days("wait", shop.waits.data);
@@ -138,6 +146,8 @@ int main(void) {
   print_moves(made.ok.moves);
   putchar('\n');
   print_amounts(&made.ok);
+  putchar('\n');
+  print_limit(&made.ok);
   putchar('\n');
   print_outlook(&made.ok);
   cashup_drop_Plan(&made.ok);
