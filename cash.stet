@@ -30,6 +30,18 @@ pub data Cash { pieces: [Int; denomination_count] }
 
 pub fn Cash.count(self, denomination: Denomination) -> Int { @pieces[Int(denomination)] }
 
+pub fn Cash.plus(self, more: Cash) -> Cash {
+  proved require every d: Denomination { 0 <= more.count(d) <= Int.max_value() - @count(d) }
+
+  Cash.filled_by(d => @count(d) + more.count(d))
+}
+
+pub fn Cash.minus(self, less: Cash) -> Cash {
+  proved require every d: Denomination { 0 <= less.count(d) <= @count(d) }
+
+  Cash.filled_by(d => @count(d) - less.count(d))
+}
+
 // The values are written out again, in the order of `pieces` that C callers rely on.
 pub spec fn Cash.worth(self) -> Int {
   n = @pieces
@@ -37,6 +49,13 @@ pub spec fn Cash.worth(self) -> Int {
   rand_coins = n[3] + 2 * n[4] + 5 * n[5]
   notes = 10 * n[6] + 20 * n[7] + 50 * n[8] + 100 * n[9] + 200 * n[10]
   cent_coins + 100 * (rand_coins + notes)
+}
+
+// What the pieces are worth from this index of `pieces` up to the R200s.
+pub spec fn Cash.worth_from(self, first: Int) -> Int {
+  opaque
+
+  Denomination.all.sum(d => if Int(d) >= first { @count(d) * d.cents } else { 0 })
 }
 
 // Returns what the cash is worth in cents, or none if that doesn't fit in 64 bits.

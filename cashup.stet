@@ -54,7 +54,13 @@ export fn plan(shop: Shop) -> Plan fails Problem {
   claim if fails problem { shop.has_first(problem) }
   claim if succeeds { result.floats.size == shop.tills.size }
   claim if succeeds { result.is_made_from(divide_all(shop)) }
+  claim if succeeds {
+    result.held_back
+      == carrier.hold_back(surplus_of(divide_all(shop)), shop.bag_sizes, shop.deposit_limit)
+  }
+
   claim if succeeds { moves.are_listed_by_trip(result.moves) }
+  claim if succeeds { is_insured(shop, result) }
   claim if succeeds {
     every d: Denomination { keeps_the_rules(shop, result, d) }
   }
@@ -66,18 +72,15 @@ export fn plan(shop: Shop) -> Plan fails Problem {
     outlook.look_ahead(shop, Denomination.all[i], divisions[i].kept, divisions[i].needed)
   })
 
-  surplus = Cash.filled_by(d => divisions[Int(d)].deposit)
+  surplus = surplus_of(divisions)
   held_back = carrier.hold_back(surplus, shop.bag_sizes, shop.deposit_limit)
 
   all_moves = gather_moves(divisions, held_back)
   spec unsorted = all_moves
   made = Plan {
-    floats: List.filled_by(shop.tills.size, till => Float {
-      cash: Cash.filled_by(d => divisions[Int(d)].floats[till]),
-      minimum: Cash.filled_by(d => divisions[Int(d)].minimums[till]),
-    }),
-    safe: Cash.filled_by(d => divisions[Int(d)].safe + held_back.count(d)),
-    deposit: Cash.filled_by(d => surplus.count(d) - held_back.count(d)),
+    floats: gather_floats(divisions, shop.tills.size),
+    safe: Cash.filled_by(d => divisions[Int(d)].safe).plus(held_back),
+    deposit: surplus.minus(held_back),
     order: Cash.filled_by(d => outlooks[Int(d)].order),
     moves: moves.in_working_order(all_moves),
     gap: Cash.filled_by(d => outlooks[Int(d)].gap),
@@ -87,6 +90,7 @@ export fn plan(shop: Shop) -> Plan fails Problem {
 
   prove every d: Denomination { keeps_the_rules(shop, made, d) } by {
     permutation_filter(made.moves, unsorted, move => move.denomination == d)
+    limit_follows(shop, made, d, surplus)
     amounts_follow(shop, made, d, divisions[Int(d)])
     outlook_follows(shop, made, d, divisions[Int(d)], outlooks[Int(d)])
     warning_follows(shop, made, d)
@@ -103,6 +107,25 @@ fn divide_all(shop: Shop) -> List<Division> {
   proved require shop.is_valid()
 
   List.filled_by(denomination_count, i => division.divide(shop, Denomination.all[i]))
+}
+
+// What we'd deposit with no limit.
+fn surplus_of(divisions: [Division]) -> Cash {
+  proved require divisions.size == denomination_count
+
+  Cash.filled_by(d => divisions[Int(d)].deposit)
+}
+
+fn gather_floats(divisions: [Division], till_count: Size) -> List<Float> {
+  proved require divisions.size == denomination_count
+  proved require every divided in divisions {
+    divided.floats.size == till_count and divided.minimums.size == till_count
+  }
+
+  List.filled_by(till_count, till => Float {
+    cash: Cash.filled_by(d => divisions[Int(d)].floats[till]),
+    minimum: Cash.filled_by(d => divisions[Int(d)].minimums[till]),
+  })
 }
 
 fn gather_moves(divisions: [Division], held_back: Cash) -> List<Move> {

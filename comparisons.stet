@@ -7,6 +7,10 @@ spec fn is_accepted(shop: Shop) -> Bool {
 }
 
 spec fn differ_only_in_deliveries(a: Shop, b: Shop) -> Bool {
+  have_the_same_cash(a, b) and a.deposit_limit == b.deposit_limit
+}
+
+spec fn have_the_same_cash(a: Shop, b: Shop) -> Bool {
   a.tills == b.tills and a.safe == b.safe and a.bag_sizes == b.bag_sizes and a.waits == b.waits
 }
 
@@ -19,6 +23,7 @@ pub proof fn deliveries_are_not_cash(a: Shop, b: Shop) {
       one.floats == other.floats
         and one.safe == other.safe
         and one.deposit == other.deposit
+        and one.held_back == other.held_back
         and one.moves == other.moves
     }
   } by {

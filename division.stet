@@ -14,8 +14,8 @@ import ./shop { Shop }
 pub data Division {
   minimums: List<Int>,
   floats: List<Int>,
-  safe: Int,
-  deposit: Int,
+  safe: bank.Total,
+  deposit: bank.Total,
   changes: Changes,
 
   // The floats and the safe together, and the sum of the minimums.
@@ -63,6 +63,7 @@ pub spec fn Division.is_reached(self, shop: Shop, d: Denomination) -> Bool {
     and (every i, till in shop.tills { @changes.tills[i] == @floats[i] - till.counted.count(d) })
     and @changes.safe == @safe - shop.safe.count(d)
     and @changes.deposit == @deposit
+    and @changes.can_be_made()
 }
 
 pub fn divide(shop: Shop, d: Denomination) -> Division {

@@ -52,6 +52,8 @@ pub spec fn Changes.are_made_by(self, moves: [Move]) -> Bool {
 
 // Returns the changes once `count` pieces that were for the deposit are for the safe instead.
 pub fn Changes.holding_back(self, count: Int) -> Changes {
+  proved require 0 <= count <= @deposit, @safe + count <= Int.max_value()
+
   Changes { tills: @tills, safe: @safe + count, deposit: @deposit - count }
 }
 

@@ -28,6 +28,7 @@ spec fn keeps_the_rules(shop: Shop, plan: Plan, d: Denomination) -> Bool {
     and changes_fewest_tills(shop, plan, d)
     and reports_the_gap(shop, plan, d)
     and warns_the_clerk(plan, d)
+    and holds_back_only_what_cannot_go(shop, plan, d)
 }
 
 // The minimum that the plan reports, and that the other rules use, is the larger of the floor and
@@ -144,6 +145,11 @@ spec fn kept(plan: Plan, d: Denomination) -> Int {
   plan.floats.sum(float => float.cash.count(d)) + plan.safe.count(d)
 }
 
+// What would go to the bank if there were no deposit limit.
+spec fn bankable(plan: Plan, d: Denomination) -> Int {
+  plan.deposit.count(d) + plan.held_back.count(d)
+}
+
 // Rule 7. With the deliveries and the order, the shop has the minimums for each day of the wait,
 // and for the day after.
 spec fn orders_enough(shop: Shop, plan: Plan, d: Denomination) -> Bool {
@@ -153,7 +159,7 @@ spec fn orders_enough(shop: Shop, plan: Plan, d: Denomination) -> Bool {
   order >= 0
     and order % shop.bag_sizes.count(d) == 0
     and expected + order >= wanted
-    and (order == 0 or plan.deposit.count(d) == 0)
+    and (order == 0 or bankable(plan, d) == 0)
     and (order == 0 or expected + order - shop.bag_sizes.count(d) < wanted)
 }
 
@@ -180,21 +186,28 @@ spec fn floats_are_in_bounds(shop: Shop, plan: Plan, d: Denomination) -> Bool {
   }
 }
 
-// Rule 9. Above its reserve, the safe has too little to bank: no note, and less than a bag of
-// coins.
-spec fn banks_the_surplus(shop: Shop, plan: Plan, d: Denomination) -> Bool {
-  reserve = wait_for(shop, d) * sum_of_minimums(plan, d)
-  smallest_deposit = if d.cents > 500 { 1 } else { shop.bag_sizes.count(d) }
-  (plan.deposit.count(d) == 0 or plan.safe.count(d) >= reserve)
-    and plan.safe.count(d) < reserve + smallest_deposit
+// The largest coin is the R5.
+spec fn smallest_deposit(shop: Shop, d: Denomination) -> Int {
+  if d.cents > 500 { 1 } else { shop.bag_sizes.count(d) }
 }
 
-// What a robbery could take. A note that no till has a minimum of, as with the R200, all goes to
-// the bank, and the shop never keeps more of any note than the minimums times two more than
-// the wait.
+// Rule 9. Above its reserve and what's held back, the safe has too little to bank: no note, and
+// less than a bag of coins.
+spec fn banks_the_surplus(shop: Shop, plan: Plan, d: Denomination) -> Bool {
+  reserve = wait_for(shop, d) * sum_of_minimums(plan, d)
+  held = plan.held_back.count(d)
+  held >= 0
+    and held % smallest_deposit(shop, d) == 0
+    and (bankable(plan, d) == 0 or plan.safe.count(d) >= reserve + held)
+    and plan.safe.count(d) < reserve + held + smallest_deposit(shop, d)
+}
+
+// What a robbery could take, besides what's held back. A note that no till has a minimum of, as
+// with the R200, all goes to the bank, and the shop never keeps more of any note than the minimums
+// times two more than the wait.
 spec fn keeps_no_idle_cash(shop: Shop, plan: Plan, d: Denomination) -> Bool {
   most = (wait_for(shop, d) + 2) * sum_of_minimums(plan, d)
-  d.cents <= 500 or in_shop(shop, d) - plan.deposit.count(d) <= most
+  d.cents <= 500 or in_shop(shop, d) - plan.deposit.count(d) <= most + plan.held_back.count(d)
 }
 
 // What a long shortage could do. However little change the tills gave, none opens below its floor
@@ -284,8 +297,21 @@ spec fn reports_the_gap(shop: Shop, plan: Plan, d: Denomination) -> Bool {
 }
 
 // What a wrong warning could do. There's a gap from tomorrow just when some till opens short, and
-// the clerk is never sent to fetch what's going to the bank.
+// the clerk is never sent to fetch what's going to the bank or being held back.
 spec fn warns_the_clerk(plan: Plan, d: Denomination) -> Bool {
   has_short_till(plan, d) == (plan.gap.count(d) > 0 and plan.first_gap_day[Int(d)] == 1)
-    and (plan.gap.count(d) == 0 or plan.deposit.count(d) == 0)
+    and (plan.gap.count(d) == 0 or bankable(plan, d) == 0)
+}
+
+// Rule 16.
+spec fn is_insured(shop: Shop, plan: Plan) -> Bool {
+  shop.deposit_limit == 0 or plan.deposit.worth() <= shop.deposit_limit
+}
+
+// Rule 17. One more note or bag would be over the limit, even with none of the smaller ones.
+spec fn holds_back_only_what_cannot_go(shop: Shop, plan: Plan, d: Denomination) -> Bool {
+  opaque
+
+  with_one_more = plan.deposit.worth_from(Int(d)) + smallest_deposit(shop, d) * d.cents
+  plan.held_back.count(d) == 0 or 0 < shop.deposit_limit < with_one_more
 }

@@ -32,8 +32,24 @@ spec fn Plan.is_made_from(self, divisions: [Division]) -> Bool {
     and @moves == moves.in_working_order(gather_moves(divisions, @held_back))
 }
 
+spec fn Plan.has_full_bags(self, shop: Shop, d: Denomination) -> Bool {
+  smallest_deposit(shop, d) > 0
+    and @deposit.count(d) % smallest_deposit(shop, d) == 0
+    and @held_back.count(d) % smallest_deposit(shop, d) == 0
+}
+
+proof fn limit_follows(shop: Shop, plan: Plan, d: Denomination, surplus: Cash) {
+  require shop.is_valid(), every each: Denomination { bankable(plan, each) == surplus.count(each) }
+  require not d.is_coin or surplus.count(d) % shop.bag_sizes.count(d) == 0
+  require carrier.is_trimmed(surplus, plan.held_back, shop.bag_sizes, shop.deposit_limit, d)
+
+  claim holds_back_only_what_cannot_go(shop, plan, d)
+  claim plan.has_full_bags(shop, d)
+}
+
 proof fn amounts_follow(shop: Shop, plan: Plan, d: Denomination, divided: Division) {
   require shop.is_valid(), divided.is_right_for(shop, d), plan.has_amounts_of(divided, d)
+  require plan.has_full_bags(shop, d)
 
   claim has_minimums(shop, plan, d)
   claim accounts_for_all(shop, plan, d)
@@ -63,6 +79,7 @@ proof fn outlook_follows(
   require shop.is_valid(), divided.is_right_for(shop, d), plan.has_amounts_of(divided, d)
   require plan.has_outlook(ahead, d), ahead.has_order_for(shop, d, divided.kept, divided.needed)
   require ahead.has_gap_for(shop, d, divided.kept, divided.needed, shop.wait(d))
+  require plan.has_full_bags(shop, d)
 
   claim orders_enough(shop, plan, d)
   claim recovers_from_a_shortage(shop, plan, d)
@@ -70,9 +87,13 @@ proof fn outlook_follows(
 
   amounts_follow(shop, plan, d, divided)
   prove sum_of_minimums(plan, d) == divided.needed
-  prove kept(plan, d) == divided.kept
+  prove kept(plan, d) == divided.kept + plan.held_back.count(d)
   prove wait_for(shop, d) == shop.wait(d)
   prove due_within_the_wait(shop, d) >= 0
+
+  // The outlook leaves out what's held back, but a shop that has any to hold back lacks nothing.
+  prove every day: Int { shop.due_before(d, day) >= 0 }
+  prove if divided.deposit > 0 { divided.kept >= (shop.wait(d) + 1) * divided.needed }
 }
 
 proof fn warning_follows(shop: Shop, plan: Plan, d: Denomination) {
@@ -194,7 +215,7 @@ proof fn only_gives_or_takes(changes: Changes, list: [Move], place: Place) {
 }
 
 proof fn divisions_agree(a: Shop, b: Shop) {
-  require is_accepted(a), is_accepted(b), differ_only_in_deliveries(a, b)
+  require is_accepted(a), is_accepted(b), have_the_same_cash(a, b)
   claim if divide_all(a) returns one {
     if divide_all(b) returns other { one == other }
   }
@@ -214,6 +235,7 @@ proof fn divided_floats_agree(a: Shop, b: Shop) {
 
 proof fn plans_agree(one: Plan, other: Plan, divisions: [Division]) {
   require one.is_made_from(divisions), other.is_made_from(divisions)
+  require one.held_back == other.held_back
   claim one.floats == other.floats and one.safe == other.safe and one.deposit == other.deposit
   claim one.moves == other.moves
 }
