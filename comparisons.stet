@@ -56,3 +56,62 @@ pub proof fn waits_change_no_float(a: Shop, b: Shop) {
     floats_agree(plan(a), plan(b))
   }
 }
+
+spec fn differ_only_in_the_limit(a: Shop, b: Shop) -> Bool {
+  have_the_same_cash(a, b) and a.deliveries == b.deliveries
+}
+
+spec fn Plan.has_same_outlook(self, other: Plan, d: Denomination) -> Bool {
+  @order.count(d) == other.order.count(d)
+    and @gap.count(d) == other.gap.count(d)
+    and @first_gap_day[Int(d)] == other.first_gap_day[Int(d)]
+}
+
+// Rules 17 and 18. The deposit and what's held back add up to the same, whatever the limit.
+pub proof fn a_limit_only_holds_back(a: Shop, b: Shop, d: Denomination) {
+  require is_accepted(a), is_accepted(b), differ_only_in_the_limit(a, b)
+
+  claim if plan(a) returns one {
+    if plan(b) returns other {
+      one.floats == other.floats
+        and one.has_same_outlook(other, d)
+        and bankable(one, d) == bankable(other, d)
+    }
+  } by {
+    divisions_agree(a, b)
+    waits_change_no_float(a, b)
+    outlooks_agree(a, b, plan(a), plan(b), d)
+  }
+}
+
+// Rule 18.
+pub proof fn a_high_limit_changes_nothing(unlimited: Shop, limited: Shop) {
+  require is_accepted(unlimited), is_accepted(limited), differ_only_in_the_limit(unlimited, limited)
+  require unlimited.deposit_limit == 0
+
+  claim if plan(unlimited) returns whole {
+    if plan(limited) returns other {
+      (every d: Denomination { whole.held_back.count(d) == 0 })
+        and (whole.deposit.worth() > limited.deposit_limit or other == whole)
+    }
+  } by {
+    spec whole = plan(unlimited)
+    spec other = plan(limited)
+    divisions_agree(unlimited, limited)
+    prove every d: Denomination { whole.held_back.count(d) == 0 }
+    prove every d: Denomination {
+      whole.has_same_outlook(other, d) and bankable(other, d) == whole.deposit.count(d)
+    } by {
+      a_limit_only_holds_back(unlimited, limited, d)
+    }
+
+    if whole.deposit.worth() <= limited.deposit_limit {
+      prove every d: Denomination { other.held_back.count(d) == 0 } by {
+        all_can_go(limited, other, whole.deposit, d)
+      }
+
+      prove other.held_back == whole.held_back
+      plans_agree(whole, other, divide_all(unlimited))
+    }
+  }
+}

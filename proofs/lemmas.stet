@@ -251,3 +251,25 @@ proof fn floats_agree(one: Plan, other: Plan) {
 
   claim one.floats == other.floats
 }
+
+// Only a denomination with some to bank can be held back, and that has no order and no gap. For the
+// rest, both plans keep the same, and the rules leave just one order and one gap.
+proof fn outlooks_agree(a: Shop, b: Shop, one: Plan, other: Plan, d: Denomination) {
+  require a.is_valid(), differ_only_in_the_limit(a, b), one.floats == other.floats
+  require bankable(one, d) == bankable(other, d)
+  require bankable(one, d) != 0 or one.safe.count(d) == other.safe.count(d)
+  require orders_enough(a, one, d), reports_the_gap(a, one, d), warns_the_clerk(one, d)
+  require orders_enough(b, other, d), reports_the_gap(b, other, d), warns_the_clerk(other, d)
+
+  claim one.has_same_outlook(other, d)
+}
+
+proof fn all_can_go(shop: Shop, plan: Plan, whole: Cash, d: Denomination) {
+  require shop.is_valid(), whole.worth() <= shop.deposit_limit
+  require every each: Denomination { 0 <= plan.deposit.count(each) <= whole.count(each) }
+  require bankable(plan, d) == whole.count(d),
+    plan.held_back.count(d) % smallest_deposit(shop, d) == 0
+  require holds_back_only_what_cannot_go(shop, plan, d)
+
+  claim plan.held_back.count(d) == 0 by { cases d }
+}
