@@ -89,7 +89,6 @@ proof fn outlook_follows(
   prove sum_of_minimums(plan, d) == divided.needed
   prove kept(plan, d) == divided.kept + plan.held_back.count(d)
   prove wait_for(shop, d) == shop.wait(d)
-  prove due_within_the_wait(shop, d) >= 0
 
   // The outlook leaves out what's held back, but a shop that has any to hold back lacks nothing.
   prove every day: Int { shop.due_before(d, day) >= 0 }
@@ -104,7 +103,6 @@ proof fn warning_follows(shop: Shop, plan: Plan, d: Denomination) {
 
   // No delivery serves tomorrow, so its lack is just what the floats and the safe lack.
   prove shop.due_before(d, 1) == 0
-  prove lack_on(shop, plan, d, 1) == sum_of_minimums(plan, d) - kept(plan, d)
   prove has_short_till(plan, d) == (kept(plan, d) < sum_of_minimums(plan, d))
 }
 
@@ -271,5 +269,5 @@ proof fn all_can_go(shop: Shop, plan: Plan, whole: Cash, d: Denomination) {
     plan.held_back.count(d) % smallest_deposit(shop, d) == 0
   require holds_back_only_what_cannot_go(shop, plan, d)
 
-  claim plan.held_back.count(d) == 0 by { cases d }
+  claim plan.held_back.count(d) == 0
 }

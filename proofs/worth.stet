@@ -3,9 +3,7 @@
 part of carrier
 
 proof fn adds_to_the_larger(amount: Cash, d: Denomination) {
-  claim amount.worth_from(Int(d)) == amount.worth_from(Int(d) + 1) + amount.count(d) * d.cents by {
-    cases d
-  }
+  claim amount.worth_from(Int(d)) == amount.worth_from(Int(d) + 1) + amount.count(d) * d.cents
 }
 
 proof fn leaves_the_larger(before: Cash, after: Cash, changed: Denomination) {
