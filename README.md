@@ -12,7 +12,7 @@ nothing between calls, so the cash book is yours.
     out/cash_office
 
 That prints [an evening's closing sheet](hosts/c/cash_office.expected) for a shop with three tills,
-a three-day wait for coins, a delivery on its way and a gap.
+a deposit limit, a three-day wait for coins, a delivery on its way and a gap.
 
 ## Call it
 
@@ -38,6 +38,8 @@ int main(void) {
     // Tonight's order of R5 coins will be due by day 3. A wait that isn't set is 1.
     .waits.data[cashup_Denomination_r5] = 3,
     .deliveries = {&delivery, 1},
+    // The carrier insures R2,000. A limit is in cents, and there's none if it's zero or isn't set.
+    .deposit_limit = 200000,
   };
 
   cashup_PlanOrProblem made = cashup_plan(&shop);
@@ -48,7 +50,7 @@ int main(void) {
     return 1;
   }
 
-  // This prints "2 moves, and order 80 R5 coins".
+  // This prints "3 moves, and order 80 R5 coins".
   long long order = made.ok.order.pieces.data[cashup_Denomination_r5];
   printf("%zu moves, and order %lld R5 coins\n", made.ok.moves.size, order);
 
@@ -56,6 +58,10 @@ int main(void) {
   long long gap = made.ok.gap.pieces.data[cashup_Denomination_r5];
   long long day = made.ok.first_gap_day.data[cashup_Denomination_r5];
   if (gap > 0) printf("may lack %lld R5 coins, from day %lld\n", gap, day);
+
+  // This prints "held back 2 R200 notes".
+  long long held = made.ok.held_back.pieces.data[cashup_Denomination_r200];
+  if (held > 0) printf("held back %lld R200 notes\n", held);
   cashup_drop_Plan(&made.ok);
 }
 ```
@@ -69,13 +75,13 @@ also best to pass the change that it should have given, if you know that.
 
 For a new till, pass a floor and no days. For a closed till, pass one day of zeros and no floor. If
 you fill in a `cashup_Till` or a `cashup_Shop` a field at a time, zero it first, so that it has no
-floor, waits or deliveries but those that you set.
+floor, waits, deliveries or deposit limit but those that you set.
 
 A shop is refused if a count, a floor or a day's use is negative, a bag size or a due day is below
-1, any of those is over a billion, a wait isn't from 0 to 7, or a till has no recent days and a
-floor of all zeros. Running out of memory ends the process, unless you make the call inside
-`cashup_TRY` (see out/cashup_rt.h). So does passing over a billion tills or deliveries, or a
-denomination or a problem that isn't one of the header's.
+1, any of those is over a billion, a wait isn't from 0 to 7, the deposit limit isn't from 0 to a
+billion, or a till has no recent days and a floor of all zeros. Running out of memory ends the
+process, unless you make the call inside `cashup_TRY` (see out/cashup_rt.h). So does passing over a
+billion tills or deliveries, or a denomination or a problem that isn't one of the header's.
 
 ## When change takes days to come
 
@@ -105,9 +111,19 @@ after the wait, doesn't count toward the order, so tonight's order makes up for 
 **Watch the gap.** It's the change that may have to be fetched by hand, in time for
 `first_gap_day`. Tonight's order can't be relied on to close it.
 
+## When the carrier insures only so much
+
+Set `deposit_limit` to the most that the deposit may be worth, in cents. **For a night with no
+collection, pass a limit of 1 cent,** since zero means no limit.
+
+What can't go ends up in the safe. The plan's `held_back` has how many pieces of each denomination
+that is, so that the clerk can book another collection. They're already in the plan's `safe`, so
+don't add the two together. Count them with the safe on the next night, and they're planned like any
+other cash.
+
 ## How it decides
 
-Each denomination is decided by itself.
+Each denomination is decided by itself, except that they share the deposit limit.
 
 - **Minimum.** A till's minimum is the larger of its floor and the most that it gave as change on
   any one of its recent days.
@@ -118,6 +134,11 @@ Each denomination is decided by itself.
   till. To save moves, those aren't spread evenly, so one till may get them all.
 - **Deposit.** The safe keeps a reserve of up to the tills' minimums times the wait. Above that,
   notes go to the bank loose and coins in full bags. Coins that don't fill a bag stay in the safe.
+- **Deposit limit.** Going from R200 down to 10c, as much of that deposit goes as can still go
+  within the limit, with coins in full bags. The rest is held back. A deposit that's worth exactly
+  the limit is within it. If none of a denomination can go, the smaller ones still may. The largest
+  go first even where another mix would come closer, so with a limit of R60, an R50 goes and not
+  three R20s.
 - **Order.** It's the fewest full bags or bundles that bring what the shop keeps, plus the
   deliveries due within the wait, up to the minimums times one more than the wait. A delivery that's
   due on the wait's last day counts, and a later one doesn't.
@@ -134,6 +155,8 @@ Each denomination is decided by itself.
   come, or that never will, makes the order and the gap too small.
 - The gap takes every day to be as busy as the minimums, with no change coming in from customers. So
   the shop may lack less than it says, or more if a day is busier than that.
+- Nothing limits what the safe holds. If the deposit limit is below a usual night's takings, what's
+  held back grows from night to night, and small notes and coins wait longest.
 - The bank charges the order to the shop's account, so no cash is held back to pay for it.
 - Notes are ordered by the bundle and banked loose, so most of a bundle may go back the next night.
   If you can get a note loose, pass a bag size of 1 for it.
@@ -153,21 +176,32 @@ mostly in rules.stet, float_rules.stet and comparisons.stet.
 - If the shop can meet every minimum, each till gets from its minimum to twice that. If it can't,
   each gets from its share, rounded down, to its minimum.
 - The deposit never cuts into the safe's reserve, and leaves no note and no full bag of coins above
-  it. So of any note, the shop keeps at most the minimums times two more than the wait, and none if
-  its minimums are all zero.
+  it but what's held back. So besides that, of any note the shop keeps at most the minimums times
+  two more than the wait, and none if its minimums are all zero.
 - The order is the fewest full bags that bring what the shop keeps, plus the deliveries due within
-  the wait, up to the minimums times one more than the wait. Nothing is both ordered and deposited.
+  the wait, up to the minimums times one more than the wait. Nothing that's deposited or held back
+  is also ordered.
 - However little change the tills gave, none opens below its floor while there's some in the safe or
   the deposit. The order and the deliveries due within the wait bring the shop to at least the
   floors times one more than the wait.
 
+**The deposit limit**
+- The deposit is never worth more than a limit that's set.
+- The deposit and what's held back add up to what would be deposited with no limit. What's held back
+  is in the safe's count, on top of the reserve, and its coins are in full bags.
+- Some of a denomination is only held back if one more note or bag would be over the limit, counting
+  just what goes of it and the larger ones.
+- The limit changes no minimum, float, order or gap.
+- With no limit, nothing is held back. A limit that the whole deposit is within gives the same plan.
+
 **Waits, deliveries and the gap**
-- Whatever deliveries are passed, so long as they aren't refused, the floats, the safe, the deposit
-  and the moves are the same.
+- Whatever deliveries are passed, so long as they aren't refused, the floats, the safe, the deposit,
+  what's held back and the moves are the same.
 - If tonight's order is added to the deliveries, due within the wait, a second plan orders nothing.
 - The waits change no minimum and no float.
 - The gap and its first day are exactly as described above. There's a gap from day 1 just when some
-  till opens below its minimum, and there's never a gap of something that's being deposited.
+  till opens below its minimum, and there's never a gap of something that's being deposited or held
+  back.
 
 **Which tills change**
 - While any of a denomination is left for the safe or the deposit, each till is topped up to just
@@ -188,6 +222,7 @@ It's also proved that:
 - A shop is refused for just the reasons above, and a refusal names its first problem and where it
   is.
 - The limits on a number, on the tills and on the deliveries are all a billion, and on a wait, 7.
+  The largest deposit limit is a billion cents.
 - Planning ends, no sum overflows and no index is out of range.
 - `cashup_value_in_cents` gives the exact value if that fits in 64 bits, and otherwise none.
 
@@ -205,8 +240,8 @@ It's also proved that:
 - That a place with some to give is paired with one that lacks just that many, which saves a move.
 - The order of the trips, and of the denominations in each.
 - A refusal's wording, and the labels.
-- That a floor or a wait that isn't set is zero, and that there are no deliveries unless they're
-  set.
+- That a floor, a wait or a deposit limit that isn't set is zero, and that there are no deliveries
+  unless they're set.
 - What happens over many nights. Generated shops carry their orders for 20 nights, with each on time
   and no day busier than the minimums. A till only opens short during the first night's wait, and
   only on or after the first day of that night's gap.
