@@ -146,8 +146,8 @@ Each denomination is decided by itself, except that they share the deposit limit
   keeps tonight, plus the deliveries due before day N. The gap is the most that it lacks on any day
   from 1 to the wait, and `first_gap_day` is the first on which it lacks any. Both are zero if it
   never does.
-- **Moves.** Cash goes straight from a place that has too much to one that has too little. Moves
-  between the same two places are listed together.
+- **Moves.** Cash goes straight from a place that has too much to one that has too little. All the
+  moves from one place to another are listed together, as a trip. The way back is a separate trip.
 
 ## Limits
 
@@ -165,7 +165,8 @@ Each denomination is decided by itself, except that they share the deposit limit
 ## What's proved
 
 These hold for every plan that `cashup_plan` returns. They're claimed of what you pass and get back,
-mostly in rules.stet, float_rules.stet and comparisons.stet.
+mostly in rules.stet, float_rules.stet and comparisons.stet. "The minimums" and "the floors" are
+their sums over the tills, for one denomination.
 
 **Amounts**
 - Every counted note and coin ends up in exactly one till, the safe or the deposit.
@@ -175,22 +176,24 @@ mostly in rules.stet, float_rules.stet and comparisons.stet.
   in the safe or the deposit.
 - If the shop can meet every minimum, each till gets from its minimum to twice that. If it can't,
   each gets from its share, rounded down, to its minimum.
-- The deposit never cuts into the safe's reserve, and leaves no note and no full bag of coins above
-  it but what's held back. So besides that, of any note the shop keeps at most the minimums times
-  two more than the wait, and none if its minimums are all zero.
+- The deposit never cuts into the safe's reserve, which is the minimums times the wait. Every note
+  and every full bag of coins above the reserve is deposited or held back.
+- Apart from what's held back, the shop keeps no more of a note than the minimums times two more
+  than the wait. So it keeps none of a note whose minimums are all zero.
 - The order is the fewest full bags that bring what the shop keeps, plus the deliveries due within
   the wait, up to the minimums times one more than the wait. Nothing that's deposited or held back
   is also ordered.
-- However little change the tills gave, none opens below its floor while there's some in the safe or
-  the deposit. The order and the deliveries due within the wait bring the shop to at least the
-  floors times one more than the wait.
+- A till only opens below its floor in a shortage, when none of that denomination is left for the
+  safe or the deposit.
+- However little change the tills gave, the order and the deliveries due within the wait bring the
+  shop to at least the floors times one more than the wait.
 
 **The deposit limit**
-- The deposit is never worth more than a limit that's set.
+- A plan's deposit is never worth more than a limit that's set.
 - The deposit and what's held back add up to what would be deposited with no limit. What's held back
   is in the safe's count, on top of the reserve, and its coins are in full bags.
-- Some of a denomination is only held back if one more note or bag would be over the limit, counting
-  just what goes of it and the larger ones.
+- The largest go first. A note or a bag is only held back if it would take the deposit over the
+  limit even with all the smaller denominations left out.
 - The limit changes no minimum, float, order or gap.
 - With no limit, nothing is held back. A limit that the whole deposit is within gives the same plan.
 
@@ -206,40 +209,43 @@ mostly in rules.stet, float_rules.stet and comparisons.stet.
 **Which tills change**
 - While any of a denomination is left for the safe or the deposit, each till is topped up to just
   its minimum, skimmed to just twice that, or else left alone.
-- When none is left, tills give or take no more than they have to, and in the order that NOTES.md
-  gives, including its ties.
-- A denomination's count changes in as few tills as it can. No other floats within the bounds above
-  change fewer, short of holding cash back from a till that's below its minimum.
+- When none is left, the tills together give or take no more than they have to. They do so in the
+  order that NOTES.md gives, including its ties.
+- A denomination's count changes in as few tills as it can. No other floats that keep the rules
+  under "Amounts" change fewer.
 
 **Moves**
 - The moves leave each place with exactly what the plan says. They never take more from a place than
   was counted there, so any order works.
 - No piece is moved twice. A denomination that moves at all takes fewer moves than there are places
   whose count of it changes.
-- Moves between the same two places are listed together.
+- All the moves from one place to another are listed together. The way back is a separate trip.
 
 It's also proved that:
-- A shop is refused for just the reasons above, and a refusal names its first problem and where it
-  is.
-- The limits on a number, on the tills and on the deliveries are all a billion, and on a wait, 7.
-  The largest deposit limit is a billion cents.
+- A shop is refused for just the reasons under "Call it". The `cashup_Problem` gives its first
+  problem, in NOTES.md's order, and where that is.
+- The limits are as stated there: 7 for a wait, and a billion for the other numbers, the tills and
+  the deliveries.
 - Planning ends, no sum overflows and no index is out of range.
 - `cashup_value_in_cents` gives the exact value if that fits in 64 bits, and otherwise none.
 
 ## Where the proofs stop
 
+- The deposit limit is for one plan, and not for a night. If you pack the deposit, count again and
+  plan again, the new deposit can be worth the whole limit too. So pass what's left of the limit, or
+  1 cent if nothing is.
 - "As few tills as it can" is for one denomination at a time. The number of moves, of trips and of
   drawers that are opened isn't always the least possible.
 - The limits of a billion tills and a billion deliveries are checked on every call.
   slow/till_limit.sh tests those checks from C, but makes no plan for that many.
-- They say nothing of time or memory. They rely on Stet's own libraries, and on the C caller passing
-  good pointers and sizes.
+- The proofs say nothing of time or memory. They rely on Stet's own libraries, and on the C caller
+  passing good pointers and sizes.
 
 ## What's only tested
 
 - That a place with some to give is paired with one that lacks just that many, which saves a move.
 - The order of the trips, and of the denominations in each.
-- A refusal's wording, and the labels.
+- The line that `cashup_describe` makes of a refusal, including its numbers, and the labels.
 - That a floor, a wait or a deposit limit that isn't set is zero, and that there are no deliveries
   unless they're set.
 - What happens over many nights. Generated shops carry their orders for 20 nights, with each on time
