@@ -10,7 +10,7 @@ const first_note = 6
 const cents = [10, 20, 50, 100, 200, 500, 1_000, 2_000, 5_000, 10_000, 20_000]
 
 // A shop's numbers, in a form that owns its recent days. The last drawer is the safe.
-data Evening {
+pub data Evening {
   drawers: List<Cash>,
   days: List<List<Cash>>,
   floors: List<Cash>,
@@ -20,7 +20,7 @@ data Evening {
   deposit_limit: Int = 0,
 }
 
-fn Evening.wait(self, d: Int) -> Int {
+pub fn Evening.wait(self, d: Int) -> Int {
   if @waits[d] == 0 { 1 } else { @waits[d] }
 }
 
@@ -28,7 +28,7 @@ fn Evening.due_on(self, d: Int, day: Int) -> Int {
   @deliveries.filter(delivery => delivery.due_day == day).sum(delivery => delivery.cash.pieces[d])
 }
 
-fn Evening.plan(self) -> Plan {
+pub fn Evening.plan(self) -> Plan {
   tills = List.filled_by(@days.size, i => Till {
     counted: @drawers[i],
     recent_days: @days[i],
@@ -54,7 +54,7 @@ fn random_cash(edit rng: random.Rng, least: Int, most: Int) -> Cash {
 }
 
 // A small scale makes ties and zeros common, and the largest reaches the limit on a count.
-fn random_evening(seed: u32) -> Evening {
+pub fn random_evening(seed: u32) -> Evening {
   var rng = random.new(seed)
   scale = [1, 4, 300, 1_000_000_000][rng.below(4)]
   till_count = rng.below(9)
@@ -257,7 +257,7 @@ test "the waits change no minimum and no float" (seed: u32) {
 }
 
 // Lists an order as deliveries, each due on some day within its denomination's wait.
-fn Evening.send_for(edit self, order: Cash, edit rng: random.Rng) {
+pub fn Evening.send_for(edit self, order: Cash, edit rng: random.Rng) {
   for d, ordered in order.pieces {
     var left = ordered
     while left > 0 {
@@ -276,18 +276,27 @@ test "nothing is ordered twice" (seed: u32) {
   expect evening.plan().order == Cash { pieces: [0; 11] }
 }
 
-// Carries out the plan, and trades until the next closing. The tills give change and take in none.
-fn Evening.trade_for_a_day(edit self, plan: Plan, edit rng: random.Rng) {
-  @drawers = plan.floats.map(float => float.cash) + [plan.safe]
-  for i, float in plan.floats {
-    for d, minimum in float.minimum.pieces {
-      wanted = if rng.below(2) == 0 { minimum } else { rng.below(minimum + 1) }
-      @drawers[i].pieces[d] -= min(wanted, float.cash.pieces[d])
+// Returns the change that each till is asked for, on a day that's no busier than its minimums.
+pub fn random_day(plan: Plan, edit rng: random.Rng) -> List<Cash> {
+  var wanted = plan.floats.map(float => float.minimum)
+  for edit till in wanted {
+    for edit count in till.pieces {
+      if rng.below(2) != 0 { count = rng.below(count + 1) }
     }
   }
 
-  // The order is carried from night to night as README.md says.
-  @send_for(plan.order, edit rng)
+  wanted
+}
+
+// Carries out the plan, and trades until the next closing. The tills give what they can of the
+// change that's wanted, and take in none.
+pub fn Evening.trade_for_a_day(edit self, plan: Plan, wanted: [Cash]) {
+  @drawers = plan.floats.map(float => float.cash) + [plan.safe]
+  for i, float in plan.floats {
+    for d, count in float.cash.pieces { @drawers[i].pieces[d] -= min(wanted[i].pieces[d], count) }
+  }
+
+  // The deliveries are carried from night to night as README.md says.
   for d in 0..11 { @drawers[plan.floats.size].pieces[d] += @due_on(d, 1) }
   @deliveries.retain(delivery => delivery.due_day > 1)
   for edit delivery in @deliveries { delivery.due_day -= 1 }
@@ -308,7 +317,9 @@ test "a till only opens short if the gap warned of it, and never after the first
       }
     }
 
-    evening.trade_for_a_day(plan, edit rng)
+    wanted = random_day(plan, edit rng)
+    evening.send_for(plan.order, edit rng)
+    evening.trade_for_a_day(plan, wanted)
   }
 }
 
