@@ -1,0 +1,84 @@
+// Plays a clerk whose tills close, and who passes them as README.md and cashup.h say to.
+
+import ./clerk { Evening }
+import /cashup { Plan }
+import /helpers { days_of, no_cash, r5s, usual_bags }
+import /shop { Delivery }
+
+type Tomorrow = trades | closed_for_now | closed_for_good
+
+// The evening has each till's usual days and its floor. What's passed is what callers are told:
+//
+// For a closed till, pass one day of zeros and no floor.
+fn plan_as_told(usual: Evening, tills: [Tomorrow]) -> Plan {
+  var passed = copy usual
+  for i, till in tills {
+    if till != :trades {
+      passed.days[i] = [no_cash]
+      passed.floors[i] = no_cash
+    }
+  }
+
+  passed.plan()
+}
+
+// Each till's usual day is 30 R5s, and the wait for those is 3.
+fn six_tills(in_each: Int, in_safe: Int) -> Evening {
+  Evening {
+    drawers: List.filled(6, r5s(in_each)) + [r5s(in_safe)],
+    days: List.filled_by(6, _ => [r5s(30)]),
+    floors: List.filled(6, no_cash),
+    bag_sizes: usual_bags,
+    waits: days_of([(:r5, 3)]),
+  }
+}
+
+// The first tills trade, and the last `count` of the six don't.
+fn closing(count: Size, how: Tomorrow) -> List<Tomorrow> {
+  List.filled_by(6, i => if i < 6 - count { :trades } else { how })
+}
+
+test "a shop that's closed tomorrow keeps its change, on that night and the next" {
+  var evening = six_tills(in_each: 30, in_safe: 540)
+  plan = plan_as_told(evening, closing(6, :closed_for_now))
+  expect plan.floats.map(float => float.cash) == List.filled(6, r5s(30)) and plan.safe == r5s(540)
+  expect plan.moves.is_empty() and plan.deposit == no_cash and plan.order == no_cash
+  expect plan.gap == no_cash and plan.first_gap_day == days_of([])
+
+  evening.trade_for_a_day(plan, List.filled(6, no_cash))
+  for edit days in evening.days { days.push(no_cash) }
+  expect plan_as_told(evening, closing(0, :closed_for_now)) == plan
+}
+
+test "a till that's closed for good is emptied, and has no part in the reserve" {
+  plan = plan_as_told(six_tills(in_each: 30, in_safe: 540), closing(1, :closed_for_good))
+  expect plan.floats.map(float => float.cash) == List.filled(5, r5s(30)) + [no_cash]
+  expect plan.safe == r5s(450) and plan.deposit == r5s(120) and plan.order == no_cash
+  expect plan.gap == no_cash and plan.first_gap_day == days_of([])
+}
+
+test "a till that's closed tomorrow has its share of a shortage, the order and the gap" {
+  plan = plan_as_told(six_tills(in_each: 0, in_safe: 150), closing(1, :closed_for_now))
+  expect plan.floats.map(float => float.cash) == List.filled(6, r5s(25))
+  expect plan.order == r5s(580)
+  expect plan.gap == r5s(390) and plan.first_gap_day == days_of([(:r5, 1)])
+}
+
+test "no till opens short in ten weeks, with one till or all six closed on every seventh day" {
+  closed_count: Size = each(1, 6)
+  var evening = six_tills(in_each: 30, in_safe: 540), short_days = List<Int>()
+
+  for day in 1..=70 {
+    tills = closing(if day % 7 == 0 { closed_count } else { 0 }, :closed_for_now)
+    plan = plan_as_told(evening, tills)
+    wanted = tills.map(till => if till == :trades { r5s(30) } else { no_cash })
+    for i, float in plan.floats {
+      if float.cash.count(:r5) < wanted[i].count(:r5) { short_days.push_unique(day) }
+    }
+
+    evening.deliveries.push(Delivery { cash: plan.order, due_day: 3 })
+    evening.trade_for_a_day(plan, wanted)
+  }
+
+  expect short_days == []
+}
