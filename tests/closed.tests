@@ -1,6 +1,8 @@
 // Plays a clerk whose tills close, and who passes them as README.md and cashup.h say to.
 
-import ./clerk { Evening }
+import random
+import ./clerk { Evening, random_day, random_evening }
+import /cash
 import /cashup { Plan }
 import /helpers { days_of, no_cash, r5s, usual_bags }
 import /shop { Delivery }
@@ -81,4 +83,56 @@ test "no till opens short in ten weeks, with one till or all six closed on every
   }
 
   expect short_days == []
+}
+
+// A closing lasts for a day or for weeks, and now and then the whole shop closes.
+fn open_and_close(edit tills: List<Tomorrow>, spell: Int, edit rng: random.Rng) {
+  is_holiday = rng.below(10) == 0
+  for edit till in tills {
+    if till == :closed_for_good or rng.below(200) == 0 {
+      till = :closed_for_good
+    } else if is_holiday {
+      till = :closed_for_now
+    } else if rng.below(spell) == 0 {
+      till = if till == :trades { :closed_for_now } else { :trades }
+    }
+  }
+}
+
+test "no till opens short after the first wait, whichever tills close, and on whichever days" (
+  seed: u32,
+) {
+  var evening = random_evening(seed), rng = random.new(seed)
+  var tills = List.filled(evening.days.size, Tomorrow.trades)
+  spell = [2, 5, 20][rng.below(3)]
+
+  // Some shops keep only each till's last few days of trading, so that its minimums can fall.
+  days_kept = [3, 7, 50][rng.below(3)]
+
+  for day in 1..=40 {
+    // At the largest scale, a drawer can end up with more than a caller may pass in.
+    if evening.drawers.any(drawer => drawer.pieces.any(count => count > cash.max_count)) { return }
+
+    open_and_close(edit tills, spell, edit rng)
+    plan = plan_as_told(evening, tills)
+
+    // What a till needs comes from its usual days and its floor, however it was passed.
+    usual = evening.plan()
+    var wanted = random_day(usual, edit rng)
+    for i, till in tills {
+      if till == :trades {
+        for d, minimum in usual.floats[i].minimum.pieces {
+          expect day <= evening.wait(d) or plan.floats[i].cash.pieces[d] >= minimum
+        }
+
+        evening.days[i].push(wanted[i])
+        if evening.days[i].size > days_kept { _ = evening.days[i].remove(0) }
+      } else {
+        wanted[i] = no_cash
+      }
+    }
+
+    evening.send_for(plan.order, edit rng)
+    evening.trade_for_a_day(plan, wanted)
+  }
 }
