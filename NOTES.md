@@ -1,7 +1,8 @@
 # Notes
 
 ## Open questions about the spec
-None.
+- Rule 19 doesn't mention adding a till, raising a floor or changing a wait. No earlier order could
+  have allowed for those, so we take the night of such a change to be a new first night.
 
 ## Rules that must always hold
 A till's minimum of a denomination is exactly the larger of its floor and its busiest recent day.
@@ -44,6 +45,9 @@ the latest day on which tonight's order can be due, and is 1 if it's zero or isn
     rest is held back. It ends up in the safe, is in the plan's count of the safe, and is reported.
 18. The deposit limit changes no minimum, float, order or gap. If the whole deposit is within it, or
     worth exactly the limit, the plan is the same as with no limit, and nothing is held back.
+19. If we pass our tills as README.md says, every order comes on time and no day is busier than the
+    minimums, then no till opens short after the first night's wait, whichever tills close for a
+    while, and on whichever days.
 
 ## Other rules
 - A floor is from 0 to a billion pieces of each denomination, and is zero if it isn't set.
