@@ -73,15 +73,25 @@ A till can't give change that it doesn't have, so a shortage makes its days look
 little is then ordered. A floor stops its minimum from falling with them. Where a till ran out, it's
 also best to pass the change that it should have given, if you know that.
 
-For a new till, pass a floor and no days. For a closed till, pass one day of zeros and no floor. If
-you fill in a `cashup_Till` or a `cashup_Shop` a field at a time, zero it first, so that it has no
-floor, waits, deliveries or deposit limit but those that you set.
+For a new till, pass a floor and no days. For a closed one, see "When a till closes". If you fill in
+a `cashup_Till` or a `cashup_Shop` a field at a time, zero it first, so that it has no floor, waits,
+deliveries or deposit limit but those that you set.
 
 A shop is refused if a count, a floor or a day's use is negative, a bag size or a due day is below
 1, any of those is over a billion, a wait isn't from 0 to 7, the deposit limit isn't from 0 to a
 billion, or a till has no recent days and a floor of all zeros. Running out of memory ends the
 process, unless you make the call inside `cashup_TRY` (see out/cashup_rt.h). So does passing over a
 billion tills or deliveries, or a denomination or a problem that isn't one of the header's.
+
+## When a till closes
+
+- A till that will open again is passed with its usual days and its floor, whether or not it trades
+  tomorrow. After a long closing, those are the last days on which it traded.
+- Only a till that's closed for good is passed as one day of zeros and no floor. That empties it,
+  and takes it out of the reserve, the order and the gap.
+
+The same goes when the whole shop closes. Adding a closed day to a till's days as zeros changes
+nothing, but don't let it push out a day on which the till traded.
 
 ## When change takes days to come
 
@@ -155,6 +165,8 @@ Each denomination is decided by itself, except that they share the deposit limit
   come, or that never will, makes the order and the gap too small.
 - The gap takes every day to be as busy as the minimums, with no change coming in from customers. So
   the shop may lack less than it says, or more if a day is busier than that.
+- A plan takes every till to trade on every day. So a till that's closed tomorrow keeps its float
+  and takes its share in a shortage, and the gap may be more than the shop will lack.
 - Nothing limits what the safe holds. If the deposit limit is below a usual night's takings, what's
   held back grows from night to night, and small notes and coins wait longest.
 - The bank charges the order to the shop's account, so no cash is held back to pay for it.
@@ -165,8 +177,8 @@ Each denomination is decided by itself, except that they share the deposit limit
 ## What's proved
 
 These hold for every plan that `cashup_plan` returns. They're claimed of what you pass and get back,
-mostly in rules.stet, float_rules.stet and comparisons.stet. "The minimums" and "the floors" are
-their sums over the tills, for one denomination.
+mostly in rules.stet, float_rules.stet, comparisons.stet and nights.stet. "The minimums" and "the
+floors" are their sums over the tills, for one denomination.
 
 **Amounts**
 - Every counted note and coin ends up in exactly one till, the safe or the deposit.
@@ -205,6 +217,12 @@ their sums over the tills, for one denomination.
 - The gap and its first day are exactly as described above. There's a gap from day 1 just when some
   till opens below its minimum, and there's never a gap of something that's being deposited or held
   back.
+
+**Over many nights**
+- No till opens below its minimum after the first night's wait, whichever tills close, and on
+  whichever days. That's so long as each plan is carried out, each order is carried and comes on
+  time, no day is busier than the minimums, the wait stays the same, no till is added or left out,
+  and no till is passed with a floor or a day above its minimum of the night before.
 
 **Which tills change**
 - While any of a denomination is left for the safe or the deposit, each till is topped up to just
@@ -248,9 +266,12 @@ It's also proved that:
 - The line that `cashup_describe` makes of a refusal, including its numbers, and the labels.
 - That a floor, a wait or a deposit limit that isn't set is zero, and that there are no deliveries
   unless they're set.
-- What happens over many nights. Generated shops carry their orders for 20 nights, with each on time
-  and no day busier than the minimums. A till only opens short during the first night's wait, and
-  only on or after the first day of that night's gap.
+- That during the first night's wait, a till only opens short on or after the first day of that
+  night's gap. Generated shops carry their orders for 20 nights, with each on time and no day busier
+  than the minimums.
+- That following "When a till closes" is enough for no till to open short after the first night's
+  wait. Generated shops follow it for 40 nights, with tills that close for a day, for weeks or for
+  good. test/wording.sh checks that this page and cashup.h give the rule that they follow.
 - The C interface and the demo, by test/hosts.sh. Its largest shop has 50,000 tills and as many
   deliveries, and takes well under a second. It also tests that a dropped plan leaks nothing, and
   that `cashup_TRY` survives running out of memory.

@@ -17,8 +17,11 @@ pub data Till {
   counted: Cash,
 
   // The pieces that the till gave as change on each recent day, in any order. A new till needs no
-  // days if its floor has at least one piece. For a till that will be closed, pass one day of zeros
-  // and no floor.
+  // days if its floor has at least one piece.
+  // - A till that will open again is passed with its usual days and its floor, whether or not it
+  //   trades tomorrow. After a long closing, those are the last days on which it traded.
+  // - Only a till that's closed for good is passed as one day of zeros and no floor. That empties
+  //   it, and takes it out of the reserve, the order and the gap.
   recent_days: [Cash],
 
   // The least that the till's minimum can be, however little change it gave. It's zero if it isn't

@@ -10,12 +10,14 @@ import /shop { Delivery }
 type Tomorrow = trades | closed_for_now | closed_for_good
 
 // The evening has each till's usual days and its floor. What's passed is what callers are told:
-//
-// For a closed till, pass one day of zeros and no floor.
+// - A till that will open again is passed with its usual days and its floor, whether or not it
+//   trades tomorrow. After a long closing, those are the last days on which it traded.
+// - Only a till that's closed for good is passed as one day of zeros and no floor. That empties it,
+//   and takes it out of the reserve, the order and the gap.
 fn plan_as_told(usual: Evening, tills: [Tomorrow]) -> Plan {
   var passed = copy usual
   for i, till in tills {
-    if till != :trades {
+    if till == :closed_for_good {
       passed.days[i] = [no_cash]
       passed.floors[i] = no_cash
     }
