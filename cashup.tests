@@ -42,6 +42,20 @@ test "an evening's moves are listed a drawer at a time" {
   ]
 }
 
+test "the way back is a separate trip, and other trips can come between the two" {
+  front_days = [cash_of([(:r2, 10), (:r5, 30)])]
+  back_days = [r5s(30)]
+  tills = [
+    Till { counted: r5s(70), recent_days: front_days },
+    Till { counted: r5s(70), recent_days: back_days },
+  ]
+  expect plan(Shop { tills, safe: cash_of([(:r2, 20)]), bag_sizes: usual_bags }).moves == [
+    Move { from: :till(0), to: :safe, denomination: :r5, count: 10 },
+    Move { from: :till(1), to: :safe, denomination: :r5, count: 10 },
+    Move { from: :safe, to: :till(0), denomination: :r2, count: 10 },
+  ]
+}
+
 test "with no tills, all but the loose coins goes to the bank" {
   made = plan(Shop { tills: [], safe: cash_of([(:r5, 47), (:r10, 47)]), bag_sizes: usual_bags })
   expect made.deposit == cash_of([(:r5, 40), (:r10, 47)])

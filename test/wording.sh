@@ -26,4 +26,8 @@ expect_in "- A till that will open again is passed with its usual days and its f
     and takes it out of the reserve, the order and the gap." \
   README.md "$header" tests/closed.tests
 
+# README.md gives this as proved, by the claim are_listed_by_trip.
+expect_in "All the moves from one place to another are listed together. The way back is a separate
+  trip." README.md "$header"
+
 exit $status
