@@ -29,8 +29,8 @@ pub data Plan {
   // What to ask the bank for, in pieces and not bags. None of it is counted in the floats or safe.
   order: Cash,
 
-  // How to get from the counts to the floats, the safe and the deposit. Moves between the same two
-  // places are listed together, but any order works.
+  // How to get from the counts to the floats, the safe and the deposit. All the moves from one
+  // place to another are listed together. The way back is a separate trip. Any order works.
   moves: List<Move>,
 
   // The most pieces that the shop may lack on any day from 1 to the wait, with what it keeps and

@@ -98,7 +98,7 @@ spec fn index_of(place: Place, till_count: Int) -> Int {
 
 pub spec fn is_same_trip(a: Move, b: Move) -> Bool { a.from == b.from and a.to == b.to }
 
-// Once the list goes on to another pair of places, it never comes back.
+// Once the list goes on to another trip, it never returns to an earlier one.
 pub spec fn are_listed_by_trip(moves: [Move]) -> Bool {
   every last in 0..moves.size {
     every first in 0..last {
@@ -108,7 +108,8 @@ pub spec fn are_listed_by_trip(moves: [Move]) -> Bool {
   }
 }
 
-// Puts the moves between the same two places together, so that they're made in one trip.
+// Puts all the moves from one place to another together, so that they're made in one trip. The way
+// back is a separate trip.
 pub fn in_working_order(take moves: List<Move>) -> List<Move> {
   claim is_permutation(result, old moves)
   claim are_listed_by_trip(result)

@@ -51,7 +51,7 @@ static bool is_same_place(cashup_Place a, cashup_Place b) {
   return a.kind == b.kind && (a.kind != cashup_Place_till || a.till == b.till);
 }
 
-// Prints a line for each trip between two places.
+// Prints a line for each trip from one place to another.
 static void print_moves(cashup_MoveList moves) {
   for (size_t i = 0; i < moves.size; i++) {
     const cashup_Move *move = &moves.data[i];
