@@ -165,6 +165,9 @@ Each denomination is decided by itself, except that they share the deposit limit
   come, or that never will, makes the order and the gap too small.
 - The gap takes every day to be as busy as the minimums, with no change coming in from customers. So
   the shop may lack less than it says, or more if a day is busier than that.
+- One freak or mistyped day can cause a shortage, and draw the other tills below their floors, since
+  shares go by the minimums. **When a gap or an order is far larger than usual, the clerk should
+  check the reported minimums,** which are in each float's `minimum`.
 - A plan takes every till to trade on every day. So a till that's closed tomorrow keeps its float
   and takes its share in a shortage, and the gap may be more than the shop will lack.
 - Nothing limits what the safe holds. If the deposit limit is below a usual night's takings, what's

@@ -1,4 +1,4 @@
-import ./helpers { cash_of, no_cash, r5s, usual_bags }
+import ./helpers { cash_of, days_of, no_cash, r5s, usual_bags }
 import ./shop { CountAt, Till, UseAt }
 
 // Two tills on an evening with plenty of large notes and 10c coins, and too few R5 coins.
@@ -145,6 +145,22 @@ test "a floor counts toward a till's share in a shortage" {
     == [Float { cash: r5s(15), minimum: r5s(30) }, Float { cash: r5s(5), minimum: r5s(10) }]
   expect made.moves == [Move { from: :till(1), to: :till(0), denomination: :r5, count: 15 }]
   expect made.order == r5s(60)
+}
+
+test "one freak day draws the other tills below their floors, and shows in its till's minimum" {
+  usual_days = [r5s(30)]
+  freak_days = [r5s(30), r5s(3_000)]
+  tills = List.filled_by(6, i => Till {
+    counted: r5s(30),
+    recent_days: if i < 5 { usual_days[..] } else { freak_days[..] },
+    floor: r5s(30),
+  })
+
+  made = plan(Shop { tills, safe: r5s(180), bag_sizes: usual_bags })
+  expect made.floats.map(float => float.minimum) == [30, 30, 30, 30, 30, 3_000].map(r5s)
+  expect made.floats.map(float => float.cash) == [3, 3, 3, 3, 6, 342].map(r5s)
+  expect made.order == r5s(5_940)
+  expect made.gap == r5s(2_790) and made.first_gap_day == days_of([(:r5, 1)])
 }
 
 test "a new till's float comes from its floor alone" {
