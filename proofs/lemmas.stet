@@ -334,6 +334,4 @@ proof fn plan_is_planned(shop: Shop, made: Plan, d: Denomination) {
 proof fn cover_fills_the_tills(shop: Shop, made: Plan, d: Denomination) {
   require is_planned(shop, made, d)
   claim lack_on(shop, made, d, 1) > 0 or not has_short_till(made, d)
-
-  prove shop.due_before(d, 1) == 0
 }
