@@ -264,7 +264,8 @@ It's also proved that:
 
 ## What's only tested
 
-- That a place with some to give is paired with one that lacks just that many, which saves a move.
+- That a place with some to give is paired with one that lacks just that many, if one is free. That
+  saves a move.
 - The order of the trips, and of the denominations in each.
 - The line that `cashup_describe` makes of a refusal, including its numbers, and the labels.
 - That a floor, a wait or a deposit limit that isn't set is zero, and that there are no deliveries

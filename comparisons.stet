@@ -14,7 +14,7 @@ spec fn have_the_same_cash(a: Shop, b: Shop) -> Bool {
   a.tills == b.tills and a.safe == b.safe and a.bag_sizes == b.bag_sizes and a.waits == b.waits
 }
 
-// Rule 12.
+// Rule 12, for the deliveries.
 pub proof fn deliveries_are_not_cash(a: Shop, b: Shop) {
   require is_accepted(a), is_accepted(b), differ_only_in_deliveries(a, b)
 
@@ -32,7 +32,7 @@ pub proof fn deliveries_are_not_cash(a: Shop, b: Shop) {
   }
 }
 
-// Rule 13. `after` is `before` with the order among its deliveries, in any number of parts, and due
+// Rule 7. `after` is `before` with the order among its deliveries, in any number of parts, and due
 // on any days within the wait.
 pub proof fn nothing_is_ordered_twice(before: Shop, after: Shop, d: Denomination) {
   require is_accepted(before), is_accepted(after), differ_only_in_deliveries(before, after)
@@ -45,7 +45,7 @@ pub proof fn nothing_is_ordered_twice(before: Shop, after: Shop, d: Denomination
   }
 }
 
-// Rule 14.
+// Rule 12, for the floats. The shops may differ in their bag sizes, deliveries and limits too.
 pub proof fn waits_change_no_float(a: Shop, b: Shop) {
   require is_accepted(a), is_accepted(b), a.tills == b.tills, a.safe == b.safe
 
@@ -67,7 +67,7 @@ spec fn Plan.has_same_outlook(self, other: Plan, d: Denomination) -> Bool {
     and @first_gap_day[Int(d)] == other.first_gap_day[Int(d)]
 }
 
-// Rules 17 and 18. The deposit and what's held back add up to the same, whatever the limit.
+// Rules 9 and 12. The deposit and what's held back add up to the same, whatever the limit.
 pub proof fn a_limit_only_holds_back(a: Shop, b: Shop, d: Denomination) {
   require is_accepted(a), is_accepted(b), differ_only_in_the_limit(a, b)
 
@@ -84,7 +84,7 @@ pub proof fn a_limit_only_holds_back(a: Shop, b: Shop, d: Denomination) {
   }
 }
 
-// Rule 18.
+// Rule 9.
 pub proof fn a_high_limit_changes_nothing(unlimited: Shop, limited: Shop) {
   require is_accepted(unlimited), is_accepted(limited), differ_only_in_the_limit(unlimited, limited)
   require unlimited.deposit_limit == 0

@@ -24,7 +24,7 @@ spec fn follows(next: Shop, shop: Shop, made: Plan, d: Denomination) -> Bool {
   }
 }
 
-// Rule 19. plans[0] is for day 1, so plans[wait] is the first that's after the wait.
+// Rule 14. plans[0] is for day 1, so plans[wait] is the first that's after the wait.
 pub proof fn none_opens_short_after_the_wait(shops: [Shop], plans: [Plan], d: Denomination) {
   require shops.size == plans.size, every shop in shops { is_accepted(shop) }
   require every night in 0..shops.size {

@@ -280,7 +280,7 @@ spec fn lack_on(shop: Shop, plan: Plan, d: Denomination, day: Int) -> Int {
   day * sum_of_minimums(plan, d) - (kept(plan, d) + shop.due_before(d, day))
 }
 
-// Rule 15.
+// Rule 13.
 spec fn reports_the_gap(shop: Shop, plan: Plan, d: Denomination) -> Bool {
   wait = wait_for(shop, d)
   gap = plan.gap.count(d)
@@ -303,12 +303,12 @@ spec fn warns_the_clerk(plan: Plan, d: Denomination) -> Bool {
     and (plan.gap.count(d) == 0 or bankable(plan, d) == 0)
 }
 
-// Rule 16.
+// Rule 9.
 spec fn is_insured(shop: Shop, plan: Plan) -> Bool {
   shop.deposit_limit == 0 or plan.deposit.worth() <= shop.deposit_limit
 }
 
-// Rule 17. One more note or bag would be over the limit, even with none of the smaller ones.
+// Rule 9. One more note or bag would be over the limit, even with none of the smaller ones.
 spec fn holds_back_only_what_cannot_go(shop: Shop, plan: Plan, d: Denomination) -> Bool {
   opaque
 
