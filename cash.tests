@@ -1,3 +1,5 @@
+import ./helpers { cash_of }
+
 expect Denomination.all.size == denomination_count
 
 test "one of everything is worth R388.80" {
@@ -15,4 +17,15 @@ test "each denomination is worth what its label says" {
 
 test "a value that's too large isn't wrapped" {
   expect value_in_cents(Cash { pieces: [Int.max_value(); 11] }) is none
+}
+
+test "a negative count takes away from the value" {
+  expect value_in_cents(cash_of([(:r100, 1), (:r200, -1)])) == -10_000
+}
+
+test "there's a value just when the total fits in 64 bits, even if a part of it doesn't" {
+  most = 922_337_203_685_477_580
+  expect value_in_cents(cash_of([(:c10, most)])) == 9_223_372_036_854_775_800
+  expect value_in_cents(cash_of([(:c10, most + 1)])) is none
+  expect value_in_cents(cash_of([(:c10, most + 1), (:c20, -1)])) == 9_223_372_036_854_775_790
 }

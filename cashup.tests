@@ -56,6 +56,31 @@ test "the way back is a separate trip, and other trips can come between the two"
   ]
 }
 
+test "what's skimmed from two tills makes up a bag, and goes straight to the deposit" {
+  days = [r5s(30)]
+  tills = List.filled(2, Till { counted: r5s(70), recent_days: days })
+  made = plan(Shop { tills, safe: r5s(65), bag_sizes: usual_bags })
+  expect made.floats.map(float => float.cash) == [r5s(60), r5s(60)]
+  expect made.safe == r5s(65) and made.deposit == r5s(20)
+  expect made.moves == [
+    Move { from: :till(0), to: :deposit, denomination: :r5, count: 10 },
+    Move { from: :till(1), to: :deposit, denomination: :r5, count: 10 },
+  ]
+}
+
+test "a note is ordered by the bundle, unless its bag size is 1" {
+  one = cash_of([(:r200, 1)])
+  days = [one]
+  tills = [Till { counted: one, recent_days: days }]
+  made = plan(Shop { tills, safe: no_cash, bag_sizes: usual_bags })
+  expect made.order == cash_of([(:r200, 100)])
+  expect made.gap == no_cash and made.first_gap_day == days_of([])
+
+  var bag_sizes = usual_bags
+  bag_sizes.pieces[Int(Denomination.r200)] = 1
+  expect plan(Shop { tills, safe: no_cash, bag_sizes }).order == one
+}
+
 test "with no tills, all but the loose coins goes to the bank" {
   made = plan(Shop { tills: [], safe: cash_of([(:r5, 47), (:r10, 47)]), bag_sizes: usual_bags })
   expect made.deposit == cash_of([(:r5, 40), (:r10, 47)])
@@ -131,6 +156,20 @@ test "a day that's busier than the floor sets the minimum" {
   expect made.floats == [Float { cash: r5s(90), minimum: r5s(45) }]
   expect made.moves == [Move { from: :till(0), to: :safe, denomination: :r5, count: 10 }]
   expect made.deposit == no_cash and made.order == no_cash
+}
+
+test "raising a floor raises the float, the order and the gap at once" {
+  days = [r5s(30)]
+  till = Till { counted: r5s(30), recent_days: days }
+  waits = days_of([(:r5, 3)])
+  before = plan(Shop { tills: [till], safe: r5s(90), bag_sizes: usual_bags, waits })
+  expect before.moves.is_empty() and before.order == no_cash
+  expect before.gap == no_cash and before.first_gap_day == days_of([])
+
+  raised = Till { ..till, floor: r5s(60) }
+  after = plan(Shop { tills: [raised], safe: r5s(90), bag_sizes: usual_bags, waits })
+  expect after.floats[0].cash == r5s(60) and after.safe == r5s(60) and after.order == r5s(120)
+  expect after.gap == r5s(60) and after.first_gap_day == days_of([(:r5, 3)])
 }
 
 test "a floor counts toward a till's share in a shortage" {

@@ -5,6 +5,7 @@ import ./clerk { Evening, random_day, random_evening }
 import /cash
 import /cashup { Plan }
 import /helpers { days_of, no_cash, r5s, usual_bags }
+import /moves { Move }
 import /shop { Delivery }
 
 type Tomorrow = trades | closed_for_now | closed_for_good
@@ -59,6 +60,24 @@ test "a till that's closed for good is emptied, and has no part in the reserve" 
   expect plan.floats.map(float => float.cash) == List.filled(5, r5s(30)) + [no_cash]
   expect plan.safe == r5s(450) and plan.deposit == r5s(120) and plan.order == no_cash
   expect plan.gap == no_cash and plan.first_gap_day == days_of([])
+}
+
+test "in a shortage, what a till that's closed for good held is shared among the others" {
+  evening = Evening {
+    drawers: [no_cash, no_cash, r5s(20), no_cash],
+    days: [[r5s(30)], [r5s(10)], [r5s(30)]],
+    floors: List.filled(3, no_cash),
+    bag_sizes: usual_bags,
+  }
+
+  plan = plan_as_told(evening, [:trades, :trades, :closed_for_good])
+  expect plan.floats.map(float => float.cash) == [r5s(15), r5s(5), no_cash]
+  expect plan.moves == [
+    Move { from: :till(2), to: :till(0), denomination: :r5, count: 15 },
+    Move { from: :till(2), to: :till(1), denomination: :r5, count: 5 },
+  ]
+  expect plan.order == r5s(60)
+  expect plan.gap == r5s(20) and plan.first_gap_day == days_of([(:r5, 1)])
 }
 
 test "a till that's closed tomorrow has its share of a shortage, the order and the gap" {

@@ -62,6 +62,17 @@ test "a limit of 1 cent holds everything back" {
   expect made.deposit == no_cash and made.moves.is_empty() and made.held_back == small_notes
 }
 
+test "with no collection, a till that's closed for good is emptied into the safe" {
+  counted = cash_of([(:r5, 47), (:r200, 3)])
+  made = plan_till(counted, no_cash, no_cash, 1)
+  expect made.moves == [
+    Move { from: :till(0), to: :safe, denomination: :r5, count: 47 },
+    Move { from: :till(0), to: :safe, denomination: :r200, count: 3 },
+  ]
+  expect made.safe == counted and made.deposit == no_cash and made.order == no_cash
+  expect made.held_back == cash_of([(:r5, 40), (:r200, 3)])
+}
+
 test "the safe has what's held back on top of its reserve" {
   made = plan_till(r100s(50), r100s(10), r100s(15), 100_000, waits: days_of([(:r100, 2)]))
   expect made.floats[0].cash == r100s(20) and made.deposit == r100s(10)

@@ -103,6 +103,19 @@ test "each denomination has its own reserve, and a delivery doesn't stand in for
   expect made.order == no_cash and has_no_gap(made)
 }
 
+test "each denomination has its own order and gap, though they share a delivery" {
+  counted = cash_of([(:r2, 50), (:r5, 30)])
+  days = [counted]
+  tills = [Till { counted, recent_days: days }]
+  safe = cash_of([(:r2, 60), (:r5, 15)])
+  waits = days_of([(:r2, 4), (:r5, 2)])
+  deliveries = [Delivery { cash: cash_of([(:r2, 50), (:r5, 20)]), due_day: 3 }]
+  made = cashup.plan(Shop { tills, safe, bag_sizes: usual_bags, waits, deliveries })
+  expect made.moves.is_empty() and made.order == cash_of([(:r2, 100), (:r5, 60)])
+  expect made.gap == cash_of([(:r2, 40), (:r5, 15)])
+  expect made.first_gap_day == days_of([(:r2, 3), (:r5, 2)])
+}
+
 test "the largest floor with the longest wait is ordered eight times over" {
   tills = [Till { counted: no_cash, recent_days: [], floor: r5s(1_000_000_000) }]
   waits = days_of([(:r5, 7)])
