@@ -1,4 +1,4 @@
-// Decides what to deposit and what to order, for one denomination.
+// Decides what can go to the bank and what to order from it, for one denomination.
 
 must not panic
 
@@ -10,10 +10,10 @@ pub type BagSize = Int where 1 <= it <= max_count
 // A number of pieces for the whole shop, which is the tills and the safe.
 pub type Total = Int where 0 <= it <= max_count * (max_tills + 1)
 
-// Returns how much to deposit out of `left_over`, which is what the floats didn't take. `needed` is
-// the sum of the tills' minimums, and the safe keeps that much for each day of the wait as a
-// reserve.
-pub fn deposit(
+// Returns the surplus, which is what we'd deposit with no limit. It comes out of `left_over`, which
+// is what the floats didn't take. `needed` is the sum of the tills' minimums, and the safe keeps
+// that much for each day of the wait as a reserve.
+pub fn surplus(
   left_over: Total,
   needed: Total,
   wait: Wait,
@@ -28,12 +28,12 @@ pub fn deposit(
 
   claim if not is_coin { left_over - result <= wait * needed }
 
-  surplus = max(left_over - wait * needed, 0)
-  if is_coin { surplus / bag_size * bag_size } else { surplus }
+  above_reserve = max(left_over - wait * needed, 0)
+  if is_coin { above_reserve / bag_size * bag_size } else { above_reserve }
 }
 
 // Returns how many pieces to order, so that the shop has the tills' minimums and the safe's
-// reserve. `expected` is what it keeps tonight, plus the deliveries that are due within the wait.
+// reserve. `expected` is its stock tonight, plus the deliveries that are due within the wait.
 pub fn order(expected: Int, needed: Total, wait: Wait, bag_size: BagSize) -> Int {
   require expected >= 0
 

@@ -1,4 +1,4 @@
-test deposit {
+test surplus {
   // Coins go only in full bags, and only from above the reserve.
   30, 40, 1, 100, true   => 0
   139, 40, 1, 100, true  => 0

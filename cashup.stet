@@ -69,7 +69,7 @@ export fn plan(shop: Shop) -> Plan fails Problem {
 
   divisions = divide_all(shop)
   outlooks = List.filled_by(denomination_count, i => {
-    outlook.look_ahead(shop, Denomination.all[i], divisions[i].kept, divisions[i].needed)
+    outlook.look_ahead(shop, Denomination.all[i], divisions[i].stock, divisions[i].needed)
   })
 
   surplus = surplus_of(divisions)
@@ -79,7 +79,7 @@ export fn plan(shop: Shop) -> Plan fails Problem {
   spec unsorted = all_moves
   made = Plan {
     floats: gather_floats(divisions, shop.tills.size),
-    safe: Cash.filled_by(d => divisions[Int(d)].safe).plus(held_back),
+    safe: Cash.filled_by(d => divisions[Int(d)].safe_stock).plus(held_back),
     deposit: surplus.minus(held_back),
     order: Cash.filled_by(d => outlooks[Int(d)].order),
     moves: moves.in_working_order(all_moves),
@@ -109,11 +109,11 @@ fn divide_all(shop: Shop) -> List<Division> {
   List.filled_by(denomination_count, i => division.divide(shop, Denomination.all[i]))
 }
 
-// What we'd deposit with no limit.
+// The surplus is what we'd deposit with no limit.
 fn surplus_of(divisions: [Division]) -> Cash {
   proved require divisions.size == denomination_count
 
-  Cash.filled_by(d => divisions[Int(d)].deposit)
+  Cash.filled_by(d => divisions[Int(d)].surplus)
 }
 
 fn gather_floats(divisions: [Division], till_count: Size) -> List<Float> {

@@ -67,7 +67,7 @@ spec fn Plan.has_same_outlook(self, other: Plan, d: Denomination) -> Bool {
     and @first_gap_day[Int(d)] == other.first_gap_day[Int(d)]
 }
 
-// Rules 9 and 12. The deposit and what's held back add up to the same, whatever the limit.
+// Rules 9 and 12. The surplus is the same, whatever the limit.
 pub proof fn a_limit_only_holds_back(a: Shop, b: Shop, d: Denomination) {
   require is_accepted(a), is_accepted(b), differ_only_in_the_limit(a, b)
 
@@ -75,7 +75,7 @@ pub proof fn a_limit_only_holds_back(a: Shop, b: Shop, d: Denomination) {
     if plan(b) returns other {
       one.floats == other.floats
         and one.has_same_outlook(other, d)
-        and bankable(one, d) == bankable(other, d)
+        and one.surplus(d) == other.surplus(d)
     }
   } by {
     divisions_agree(a, b)
@@ -100,7 +100,7 @@ pub proof fn a_high_limit_changes_nothing(unlimited: Shop, limited: Shop) {
     divisions_agree(unlimited, limited)
     prove every d: Denomination { whole.held_back.count(d) == 0 }
     prove every d: Denomination {
-      whole.has_same_outlook(other, d) and bankable(other, d) == whole.deposit.count(d)
+      whole.has_same_outlook(other, d) and other.surplus(d) == whole.deposit.count(d)
     } by {
       a_limit_only_holds_back(unlimited, limited, d)
     }

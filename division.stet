@@ -1,6 +1,9 @@
-// Divides one denomination among the tills, the safe and the deposit. Each denomination is decided
-// by itself, since one never stands in for another. Change on its way isn't cash in hand, so
-// nothing here looks at the deliveries. The amounts are those with no deposit limit.
+// Divides one denomination into the stock, which the tills and the safe keep to give as change, and
+// the surplus, which is what we'd deposit with no limit. The limit comes later, and only decides
+// how much of the surplus is deposited and how much is held back.
+//
+// Each denomination is decided by itself, since one never stands in for another. Change on its way
+// isn't cash in hand, so nothing here looks at the deliveries.
 
 must not panic
 
@@ -14,12 +17,18 @@ import ./shop { Shop }
 pub data Division {
   minimums: List<Int>,
   floats: List<Int>,
-  safe: bank.Total,
-  deposit: bank.Total,
+
+  // The safe's part of the stock, which is its reserve and any coins that don't fill a bag.
+  safe_stock: bank.Total,
+  surplus: bank.Total,
+
+  // These send the whole surplus to the deposit.
   changes: Changes,
 
-  // The floats and the safe together, and the sum of the minimums.
-  kept: bank.Total,
+  // The floats and `safe_stock` together.
+  stock: bank.Total,
+
+  // The sum of the minimums.
   needed: bank.Total,
 }
 
@@ -33,19 +42,19 @@ pub spec fn Division.is_right_for(self, shop: Shop, d: Denomination) -> Bool {
     and @floats.size == shop.tills.size
     and (every i, till in shop.tills { @minimums[i] == till.minimum(d) })
     and (every float in @floats { float >= 0 })
-    and @safe >= 0
-    and @deposit >= 0
+    and @safe_stock >= 0
+    and @surplus >= 0
     and bag_size > 0
-    and @floats.sum() + @safe + @deposit == total
-    and (not d.is_coin or @deposit % bag_size == 0)
+    and @floats.sum() + @safe_stock + @surplus == total
+    and (not d.is_coin or @surplus % bag_size == 0)
     and (total < needed or every i, float in @floats { @minimums[i] <= float <= 2 * @minimums[i] })
     and (total >= needed or every i, float in @floats { float <= @minimums[i] })
     and (total >= needed
       or every i, float in @floats { (float + 1) * needed > @minimums[i] * total })
-    and (total >= needed or @safe + @deposit == 0)
-    and (@deposit == 0 or @safe >= wait * needed)
-    and @safe < wait * needed + (if d.is_coin { bag_size } else { 1 })
-    and @kept == total - @deposit
+    and (total >= needed or @safe_stock + @surplus == 0)
+    and (@surplus == 0 or @safe_stock >= wait * needed)
+    and @safe_stock < wait * needed + (if d.is_coin { bag_size } else { 1 })
+    and @stock == total - @surplus
     and @needed == needed
 }
 
@@ -61,8 +70,8 @@ pub spec fn Division.is_reached(self, shop: Shop, d: Denomination) -> Bool {
   @changes.tills.size == shop.tills.size
     and @floats.size == shop.tills.size
     and (every i, till in shop.tills { @changes.tills[i] == @floats[i] - till.counted.count(d) })
-    and @changes.safe == @safe - shop.safe.count(d)
-    and @changes.deposit == @deposit
+    and @changes.safe == @safe_stock - shop.safe.count(d)
+    and @changes.deposit == @surplus
     and @changes.can_be_made()
 }
 
@@ -92,14 +101,15 @@ pub fn divide(shop: Shop, d: Denomination) -> Division {
 
   made_up = floats.make_up(drawers, shop.safe.count(d))
   left_over = total - made_up.sum()
-  deposit = bank.deposit(left_over, needed, wait, bag_size, d.is_coin)
-  safe = left_over - deposit
+  surplus = bank.surplus(left_over, needed, wait, bag_size, d.is_coin)
+  safe_stock = left_over - surplus
 
   changes = Changes {
     tills: List.filled_by(count, i => made_up[i] - drawers[i].counted),
-    safe: safe - shop.safe.count(d),
-    deposit,
+    safe: safe_stock - shop.safe.count(d),
+    deposit: surplus,
   }
 
-  Division { minimums, floats: made_up, safe, deposit, changes, kept: total - deposit, needed }
+  stock = total - surplus
+  Division { minimums, floats: made_up, safe_stock, surplus, changes, stock, needed }
 }

@@ -141,14 +141,13 @@ spec fn due_within_the_wait(shop: Shop, d: Denomination) -> Int {
   shop.due_before(d, wait_for(shop, d) + 1)
 }
 
+// All that stays in the shop tonight, including what's held back.
 spec fn kept(plan: Plan, d: Denomination) -> Int {
   plan.floats.sum(float => float.cash.count(d)) + plan.safe.count(d)
 }
 
-// What would go to the bank if there were no deposit limit.
-spec fn bankable(plan: Plan, d: Denomination) -> Int {
-  plan.deposit.count(d) + plan.held_back.count(d)
-}
+// What we'd deposit with no limit.
+spec fn Plan.surplus(self, d: Denomination) -> Int { @deposit.count(d) + @held_back.count(d) }
 
 // Rule 7. With the deliveries and the order, the shop has the minimums for each day of the wait,
 // and for the day after.
@@ -159,7 +158,7 @@ spec fn orders_enough(shop: Shop, plan: Plan, d: Denomination) -> Bool {
   order >= 0
     and order % shop.bag_sizes.count(d) == 0
     and expected + order >= wanted
-    and (order == 0 or bankable(plan, d) == 0)
+    and (order == 0 or plan.surplus(d) == 0)
     and (order == 0 or expected + order - shop.bag_sizes.count(d) < wanted)
 }
 
@@ -198,7 +197,7 @@ spec fn banks_the_surplus(shop: Shop, plan: Plan, d: Denomination) -> Bool {
   held = plan.held_back.count(d)
   held >= 0
     and held % smallest_deposit(shop, d) == 0
-    and (bankable(plan, d) == 0 or plan.safe.count(d) >= reserve + held)
+    and (plan.surplus(d) == 0 or plan.safe.count(d) >= reserve + held)
     and plan.safe.count(d) < reserve + held + smallest_deposit(shop, d)
 }
 
@@ -300,7 +299,7 @@ spec fn reports_the_gap(shop: Shop, plan: Plan, d: Denomination) -> Bool {
 // the clerk is never sent to fetch what's going to the bank or being held back.
 spec fn warns_the_clerk(plan: Plan, d: Denomination) -> Bool {
   has_short_till(plan, d) == (plan.gap.count(d) > 0 and plan.first_gap_day[Int(d)] == 1)
-    and (plan.gap.count(d) == 0 or bankable(plan, d) == 0)
+    and (plan.gap.count(d) == 0 or plan.surplus(d) == 0)
 }
 
 // Rule 9.

@@ -7,9 +7,9 @@ spec fn Plan.has_amounts_of(self, divided: Division, d: Denomination) -> Bool {
     and @floats.size == divided.minimums.size
     and (every i, float in @floats { float.cash.count(d) == divided.floats[i] })
     and (every i, float in @floats { float.minimum.count(d) == divided.minimums[i] })
-    and 0 <= @held_back.count(d) <= divided.deposit
-    and @safe.count(d) == divided.safe + @held_back.count(d)
-    and @deposit.count(d) == divided.deposit - @held_back.count(d)
+    and 0 <= @held_back.count(d) <= divided.surplus
+    and @safe.count(d) == divided.safe_stock + @held_back.count(d)
+    and @deposit.count(d) == divided.surplus - @held_back.count(d)
 }
 
 spec fn can_hold_back(divisions: [Division], held_back: Cash) -> Bool {
@@ -39,7 +39,7 @@ spec fn Plan.has_full_bags(self, shop: Shop, d: Denomination) -> Bool {
 }
 
 proof fn limit_follows(shop: Shop, plan: Plan, d: Denomination, surplus: Cash) {
-  require shop.is_valid(), every each: Denomination { bankable(plan, each) == surplus.count(each) }
+  require shop.is_valid(), every each: Denomination { plan.surplus(each) == surplus.count(each) }
   require not d.is_coin or surplus.count(d) % shop.bag_sizes.count(d) == 0
   require carrier.is_trimmed(surplus, plan.held_back, shop.bag_sizes, shop.deposit_limit, d)
 
@@ -77,8 +77,8 @@ proof fn outlook_follows(
   ahead: Outlook,
 ) {
   require shop.is_valid(), divided.is_right_for(shop, d), plan.has_amounts_of(divided, d)
-  require plan.has_outlook(ahead, d), ahead.has_order_for(shop, d, divided.kept, divided.needed)
-  require ahead.has_gap_for(shop, d, divided.kept, divided.needed, shop.wait(d))
+  require plan.has_outlook(ahead, d), ahead.has_order_for(shop, d, divided.stock, divided.needed)
+  require ahead.has_gap_for(shop, d, divided.stock, divided.needed, shop.wait(d))
   require plan.has_full_bags(shop, d)
 
   claim orders_enough(shop, plan, d)
@@ -87,12 +87,12 @@ proof fn outlook_follows(
 
   amounts_follow(shop, plan, d, divided)
   prove sum_of_minimums(plan, d) == divided.needed
-  prove kept(plan, d) == divided.kept + plan.held_back.count(d)
+  prove kept(plan, d) == divided.stock + plan.held_back.count(d)
   prove wait_for(shop, d) == shop.wait(d)
 
-  // The outlook leaves out what's held back, but a shop that has any to hold back lacks nothing.
+  // The stock leaves out what's held back, but a shop that has a surplus lacks nothing.
   prove every day: Int { shop.due_before(d, day) >= 0 }
-  prove if divided.deposit > 0 { divided.kept >= (shop.wait(d) + 1) * divided.needed }
+  prove if divided.surplus > 0 { divided.stock >= (shop.wait(d) + 1) * divided.needed }
 }
 
 proof fn warning_follows(shop: Shop, plan: Plan, d: Denomination) {
@@ -250,22 +250,22 @@ proof fn floats_agree(one: Plan, other: Plan) {
   claim one.floats == other.floats
 }
 
-// Only a denomination with some to bank can be held back, and that has no order and no gap. For the
+// Only a denomination with a surplus can be held back, and that has no order and no gap. For the
 // rest, both plans keep the same, and the rules leave just one order and one gap.
 proof fn outlooks_agree(a: Shop, b: Shop, one: Plan, other: Plan, d: Denomination) {
   require a.is_valid(), differ_only_in_the_limit(a, b), one.floats == other.floats
-  require bankable(one, d) == bankable(other, d)
-  require bankable(one, d) != 0 or one.safe.count(d) == other.safe.count(d)
+  require one.surplus(d) == other.surplus(d)
+  require one.surplus(d) != 0 or one.safe.count(d) == other.safe.count(d)
   require orders_enough(a, one, d), reports_the_gap(a, one, d), warns_the_clerk(one, d)
   require orders_enough(b, other, d), reports_the_gap(b, other, d), warns_the_clerk(other, d)
 
   claim one.has_same_outlook(other, d)
 }
 
-proof fn all_can_go(shop: Shop, plan: Plan, whole: Cash, d: Denomination) {
-  require shop.is_valid(), whole.worth() <= shop.deposit_limit
-  require every each: Denomination { 0 <= plan.deposit.count(each) <= whole.count(each) }
-  require bankable(plan, d) == whole.count(d),
+proof fn all_can_go(shop: Shop, plan: Plan, surplus: Cash, d: Denomination) {
+  require shop.is_valid(), surplus.worth() <= shop.deposit_limit
+  require every each: Denomination { 0 <= plan.deposit.count(each) <= surplus.count(each) }
+  require plan.surplus(d) == surplus.count(d),
     plan.held_back.count(d) % smallest_deposit(shop, d) == 0
   require holds_back_only_what_cannot_go(shop, plan, d)
 

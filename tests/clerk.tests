@@ -163,9 +163,9 @@ test "the amounts are the ones that README.md describes" (seed: u32) {
     }
 
     wait = evening.wait(d)
-    surplus = max(total - floats.sum() - needed * wait, 0)
+    above_reserve = max(total - floats.sum() - needed * wait, 0)
     expect plan.deposit.pieces[d] + plan.held_back.pieces[d]
-      == if d < first_note { surplus - surplus % bag } else { surplus }
+      == if d < first_note { above_reserve - above_reserve % bag } else { above_reserve }
 
     // The clerk runs the shop forward through the wait, with every day as busy as it could be.
     var balance = floats.sum() + plan.safe.pieces[d], gap = 0, first_gap_day = 0
