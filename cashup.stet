@@ -1,7 +1,7 @@
 // Divides a shop's counted cash into tomorrow's till floats, the safe and a bank deposit, and says
 // what change to order. It keeps nothing between calls.
 
-part rules, comparisons, nights, proofs/lemmas
+part rules, comparisons, nights, proofs/plan, proofs/comparisons, proofs/nights
 
 must not panic
 

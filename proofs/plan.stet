@@ -1,4 +1,5 @@
-// Shows that a plan that's put together from each denomination's division keeps the rules.
+// Shows that one plan, which is put together from each denomination's division, keeps the rules in
+// rules.stet.
 
 part of cashup
 
@@ -210,128 +211,4 @@ proof fn only_gives_or_takes(changes: Changes, list: [Move], place: Place) {
   require changes.are_made_by(list)
   claim received(list, place) == max(changes.at(place), 0)
   claim sent(list, place) == max(-changes.at(place), 0)
-}
-
-proof fn divisions_agree(a: Shop, b: Shop) {
-  require is_accepted(a), is_accepted(b), have_the_same_cash(a, b)
-  claim if divide_all(a) returns one {
-    if divide_all(b) returns other { one == other }
-  }
-}
-
-proof fn divided_floats_agree(a: Shop, b: Shop) {
-  require is_accepted(a), is_accepted(b), a.tills == b.tills, a.safe == b.safe
-
-  claim if divide_all(a) returns one {
-    if divide_all(b) returns other {
-      every i in 0..denomination_count {
-        one[i].floats == other[i].floats and one[i].minimums == other[i].minimums
-      }
-    }
-  }
-}
-
-proof fn plans_agree(one: Plan, other: Plan, divisions: [Division]) {
-  require one.is_made_from(divisions), other.is_made_from(divisions)
-  require one.held_back == other.held_back
-  claim one.floats == other.floats and one.safe == other.safe and one.deposit == other.deposit
-  claim one.moves == other.moves
-}
-
-proof fn floats_agree(one: Plan, other: Plan) {
-  require one.floats.size == other.floats.size
-  require every d: Denomination {
-    every i, float in one.floats {
-      float.cash.count(d) == other.floats[i].cash.count(d)
-        and float.minimum.count(d) == other.floats[i].minimum.count(d)
-    }
-  }
-
-  claim one.floats == other.floats
-}
-
-// Only a denomination with a surplus can be held back, and that has no order and no gap. For the
-// rest, both plans keep the same, and the rules leave just one order and one gap.
-proof fn outlooks_agree(a: Shop, b: Shop, one: Plan, other: Plan, d: Denomination) {
-  require a.is_valid(), differ_only_in_the_limit(a, b), one.floats == other.floats
-  require one.surplus(d) == other.surplus(d)
-  require one.surplus(d) != 0 or one.safe.count(d) == other.safe.count(d)
-  require orders_enough(a, one, d), reports_the_gap(a, one, d), warns_the_clerk(one, d)
-  require orders_enough(b, other, d), reports_the_gap(b, other, d), warns_the_clerk(other, d)
-
-  claim one.has_same_outlook(other, d)
-}
-
-proof fn all_can_go(shop: Shop, plan: Plan, surplus: Cash, d: Denomination) {
-  require shop.is_valid(), surplus.worth() <= shop.deposit_limit
-  require every each: Denomination { 0 <= plan.deposit.count(each) <= surplus.count(each) }
-  require plan.surplus(d) == surplus.count(d),
-    plan.held_back.count(d) % smallest_deposit(shop, d) == 0
-  require holds_back_only_what_cannot_go(shop, plan, d)
-
-  claim plan.held_back.count(d) == 0
-}
-
-spec fn is_planned(shop: Shop, plan: Plan, d: Denomination) -> Bool {
-  shop.is_valid()
-    and is_an_option(shop, plan, d)
-    and banks_the_surplus(shop, plan, d)
-    and orders_enough(shop, plan, d)
-}
-
-// Each night's order covers the day after its wait, so one more of the wait's days is covered on
-// each night, counting from its last.
-proof fn stays_covered(shops: [Shop], plans: [Plan], d: Denomination, night: Int) {
-  require shops.size == plans.size, 0 <= night < shops.size
-  require every i, shop in shops { is_planned(shop, plans[i], d) }
-  require every i in 1..shops.size { follows(shops[i], shops[i - 1], plans[i - 1], d) }
-  decreases night
-
-  spec wait = wait_for(shops[0], d)
-  claim wait_for(shops[night], d) == wait
-  claim every day in 1..=wait {
-    day <= wait - night or lack_on(shops[night], plans[night], d, day) <= 0
-  }
-
-  if night > 0 {
-    stays_covered(shops, plans, d, night - 1)
-    prove every day in 1..=wait {
-      day <= wait - night or lack_on(shops[night], plans[night], d, day) <= 0
-    } by {
-      cover_carries_over(shops[night - 1], plans[night - 1], shops[night], plans[night], d, day)
-    }
-  }
-}
-
-proof fn cover_carries_over(
-  shop: Shop,
-  made: Plan,
-  next: Shop,
-  again: Plan,
-  d: Denomination,
-  day: Int,
-) {
-  require is_planned(shop, made, d), is_planned(next, again, d), follows(next, shop, made, d)
-  require 1 <= day <= wait_for(shop, d)
-
-  claim if day == wait_for(shop, d) or lack_on(shop, made, d, day + 1) <= 0 {
-    lack_on(next, again, d, day) <= 0
-  }
-
-  prove every i, float in again.floats {
-    0 <= float.minimum.count(d) <= made.floats[i].minimum.count(d)
-  }
-
-  prove 0 <= sum_of_minimums(again, d) <= sum_of_minimums(made, d)
-  prove next.due_before(d, day) >= 0
-}
-
-proof fn plan_is_planned(shop: Shop, made: Plan, d: Denomination) {
-  require is_accepted(shop), plan(shop) returns _, plan(shop) == made
-  claim is_planned(shop, made, d)
-}
-
-proof fn cover_fills_the_tills(shop: Shop, made: Plan, d: Denomination) {
-  require is_planned(shop, made, d)
-  claim lack_on(shop, made, d, 1) > 0 or not has_short_till(made, d)
 }
