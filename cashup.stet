@@ -90,13 +90,13 @@ export fn plan(shop: Shop) -> Plan fails Problem {
 
   prove every d: Denomination { keeps_the_rules(shop, made, d) } by {
     permutation_filter(made.moves, unsorted, move => move.denomination == d)
-    limit_follows(shop, made, d, surplus)
-    amounts_follow(shop, made, d, divisions[Int(d)])
-    outlook_follows(shop, made, d, divisions[Int(d)], outlooks[Int(d)])
-    warning_follows(shop, made, d)
-    floats_follow(shop, made, d, divisions[Int(d)])
-    fewest_follows(shop, made, d)
-    moves_follow(shop, made, d, divisions[Int(d)], moves_of(unsorted, d))
+    limit_rules_hold(shop, made, d, surplus)
+    amount_rules_hold(shop, made, d, divisions[Int(d)])
+    outlook_rules_hold(shop, made, d, divisions[Int(d)], outlooks[Int(d)])
+    warning_rule_holds(shop, made, d)
+    float_rules_hold(shop, made, d, divisions[Int(d)])
+    fewest_tills_rule_holds(shop, made, d)
+    move_rules_hold(shop, made, d, divisions[Int(d)], moves_of(unsorted, d))
   }
 
   made

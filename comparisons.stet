@@ -6,12 +6,16 @@ spec fn is_accepted(shop: Shop) -> Bool {
   shop.tills.size <= max_tills and shop.deliveries.size <= max_deliveries and shop.is_valid()
 }
 
-spec fn differ_only_in_deliveries(a: Shop, b: Shop) -> Bool {
-  have_the_same_cash(a, b) and a.deposit_limit == b.deposit_limit
+spec fn differ_only_in_deliveries_and_limit(a: Shop, b: Shop) -> Bool {
+  a.tills == b.tills and a.safe == b.safe and a.bag_sizes == b.bag_sizes and a.waits == b.waits
 }
 
-spec fn have_the_same_cash(a: Shop, b: Shop) -> Bool {
-  a.tills == b.tills and a.safe == b.safe and a.bag_sizes == b.bag_sizes and a.waits == b.waits
+spec fn differ_only_in_deliveries(a: Shop, b: Shop) -> Bool {
+  differ_only_in_deliveries_and_limit(a, b) and a.deposit_limit == b.deposit_limit
+}
+
+spec fn differ_only_in_the_limit(a: Shop, b: Shop) -> Bool {
+  differ_only_in_deliveries_and_limit(a, b) and a.deliveries == b.deliveries
 }
 
 // Rule 12, for the deliveries.
@@ -55,10 +59,6 @@ pub proof fn waits_change_no_float(a: Shop, b: Shop) {
     divided_floats_agree(a, b)
     floats_agree(plan(a), plan(b))
   }
-}
-
-spec fn differ_only_in_the_limit(a: Shop, b: Shop) -> Bool {
-  have_the_same_cash(a, b) and a.deliveries == b.deliveries
 }
 
 spec fn Plan.has_same_outlook(self, other: Plan, d: Denomination) -> Bool {

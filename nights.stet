@@ -15,7 +15,7 @@ spec fn is_no_busier(next: Shop, made: Plan, d: Denomination) -> Bool {
 // `next` is the night after `shop`, whose plan was carried out. The tills gave anything from
 // nothing, as when they're closed, up to the minimums. Each delivery has come or is a day nearer,
 // and so has the order, which is due on the wait's last day or sooner.
-spec fn follows(next: Shop, shop: Shop, made: Plan, d: Denomination) -> Bool {
+spec fn is_the_night_after(next: Shop, shop: Shop, made: Plan, d: Denomination) -> Bool {
   wait = wait_for(shop, d)
   left = kept(made, d) - sum_of_minimums(made, d)
   wait_for(next, d) == wait and is_no_busier(next, made, d) and every day in 1..=wait {
@@ -32,13 +32,13 @@ pub proof fn none_opens_short_after_the_wait(shops: [Shop], plans: [Plan], d: De
   }
 
   require every night in 1..shops.size {
-    follows(shops[night], shops[night - 1], plans[night - 1], d)
+    is_the_night_after(shops[night], shops[night - 1], plans[night - 1], d)
   }
 
   claim every night, made in plans { night < wait_for(shops[0], d) or not has_short_till(made, d) }
 
-  prove every night in 0..shops.size { is_planned(shops[night], plans[night], d) } by {
-    plan_is_planned(shops[night], plans[night], d)
+  prove every night in 0..shops.size { keeps_and_orders_enough(shops[night], plans[night], d) } by {
+    every_plan_keeps_and_orders_enough(shops[night], plans[night], d)
   }
 
   // From then on, the cover reaches back to day 1, so the shop can meet every minimum.

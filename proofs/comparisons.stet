@@ -3,7 +3,7 @@
 part of cashup
 
 proof fn divisions_agree(a: Shop, b: Shop) {
-  require is_accepted(a), is_accepted(b), have_the_same_cash(a, b)
+  require is_accepted(a), is_accepted(b), differ_only_in_deliveries_and_limit(a, b)
   claim if divide_all(a) returns one {
     if divide_all(b) returns other { one == other }
   }

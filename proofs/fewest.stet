@@ -77,12 +77,12 @@ proof fn turns_touch_fewest(ours: [Int], theirs: [Int], limits: [Int], is_changi
 
   spec last = last_asked(ours, limits, is_changing, limits.size)
   if last >= 0 {
-    gap_is_priced(ours, theirs, limits, is_changing, last, limits.size)
+    difference_is_priced(ours, theirs, limits, is_changing, last, limits.size)
   }
 }
 
-// That argument, for the first `n` tills.
-proof fn gap_is_priced(
+// That argument, for the difference between their portions and ours in the first `n` tills.
+proof fn difference_is_priced(
   ours: [Int],
   theirs: [Int],
   limits: [Int],
@@ -105,6 +105,6 @@ proof fn gap_is_priced(
     ) + (if last < n { limits[last] - 1 } else { 0 })
 
   if n > 0 {
-    gap_is_priced(ours, theirs, limits, is_changing, last, n - 1)
+    difference_is_priced(ours, theirs, limits, is_changing, last, n - 1)
   }
 }

@@ -2,7 +2,9 @@
 
 part of cashup
 
-spec fn is_planned(shop: Shop, plan: Plan, d: Denomination) -> Bool {
+// The rules for the floats, the safe and the order, which are all that these lemmas need of a plan.
+// It needn't have come from `plan`.
+spec fn keeps_and_orders_enough(shop: Shop, plan: Plan, d: Denomination) -> Bool {
   shop.is_valid()
     and is_an_option(shop, plan, d)
     and banks_the_surplus(shop, plan, d)
@@ -13,8 +15,8 @@ spec fn is_planned(shop: Shop, plan: Plan, d: Denomination) -> Bool {
 // each night, counting from its last.
 proof fn stays_covered(shops: [Shop], plans: [Plan], d: Denomination, night: Int) {
   require shops.size == plans.size, 0 <= night < shops.size
-  require every i, shop in shops { is_planned(shop, plans[i], d) }
-  require every i in 1..shops.size { follows(shops[i], shops[i - 1], plans[i - 1], d) }
+  require every i, shop in shops { keeps_and_orders_enough(shop, plans[i], d) }
+  require every i in 1..shops.size { is_the_night_after(shops[i], shops[i - 1], plans[i - 1], d) }
   decreases night
 
   spec wait = wait_for(shops[0], d)
@@ -41,7 +43,9 @@ proof fn cover_carries_over(
   d: Denomination,
   day: Int,
 ) {
-  require is_planned(shop, made, d), is_planned(next, again, d), follows(next, shop, made, d)
+  require keeps_and_orders_enough(shop, made, d),
+    keeps_and_orders_enough(next, again, d),
+    is_the_night_after(next, shop, made, d)
   require 1 <= day <= wait_for(shop, d)
 
   claim if day == wait_for(shop, d) or lack_on(shop, made, d, day + 1) <= 0 {
@@ -56,12 +60,12 @@ proof fn cover_carries_over(
   prove next.due_before(d, day) >= 0
 }
 
-proof fn plan_is_planned(shop: Shop, made: Plan, d: Denomination) {
+proof fn every_plan_keeps_and_orders_enough(shop: Shop, made: Plan, d: Denomination) {
   require is_accepted(shop), plan(shop) returns _, plan(shop) == made
-  claim is_planned(shop, made, d)
+  claim keeps_and_orders_enough(shop, made, d)
 }
 
 proof fn cover_fills_the_tills(shop: Shop, made: Plan, d: Denomination) {
-  require is_planned(shop, made, d)
+  require keeps_and_orders_enough(shop, made, d)
   claim lack_on(shop, made, d, 1) > 0 or not has_short_till(made, d)
 }

@@ -39,7 +39,7 @@ spec fn Plan.has_full_bags(self, shop: Shop, d: Denomination) -> Bool {
     and @held_back.count(d) % smallest_deposit(shop, d) == 0
 }
 
-proof fn limit_follows(shop: Shop, plan: Plan, d: Denomination, surplus: Cash) {
+proof fn limit_rules_hold(shop: Shop, plan: Plan, d: Denomination, surplus: Cash) {
   require shop.is_valid(), every each: Denomination { plan.surplus(each) == surplus.count(each) }
   require not d.is_coin or surplus.count(d) % shop.bag_sizes.count(d) == 0
   require carrier.is_trimmed(surplus, plan.held_back, shop.bag_sizes, shop.deposit_limit, d)
@@ -48,7 +48,7 @@ proof fn limit_follows(shop: Shop, plan: Plan, d: Denomination, surplus: Cash) {
   claim plan.has_full_bags(shop, d)
 }
 
-proof fn amounts_follow(shop: Shop, plan: Plan, d: Denomination, divided: Division) {
+proof fn amount_rules_hold(shop: Shop, plan: Plan, d: Denomination, divided: Division) {
   require shop.is_valid(), divided.is_right_for(shop, d), plan.has_amounts_of(divided, d)
   require plan.has_full_bags(shop, d)
 
@@ -70,7 +70,7 @@ spec fn Plan.has_outlook(self, ahead: Outlook, d: Denomination) -> Bool {
     and @first_gap_day[Int(d)] == ahead.first_gap_day
 }
 
-proof fn outlook_follows(
+proof fn outlook_rules_hold(
   shop: Shop,
   plan: Plan,
   d: Denomination,
@@ -86,7 +86,7 @@ proof fn outlook_follows(
   claim recovers_from_a_shortage(shop, plan, d)
   claim reports_the_gap(shop, plan, d)
 
-  amounts_follow(shop, plan, d, divided)
+  amount_rules_hold(shop, plan, d, divided)
   prove sum_of_minimums(plan, d) == divided.needed
   prove kept(plan, d) == divided.stock + plan.held_back.count(d)
   prove wait_for(shop, d) == shop.wait(d)
@@ -96,7 +96,7 @@ proof fn outlook_follows(
   prove if divided.surplus > 0 { divided.stock >= (shop.wait(d) + 1) * divided.needed }
 }
 
-proof fn warning_follows(shop: Shop, plan: Plan, d: Denomination) {
+proof fn warning_rule_holds(shop: Shop, plan: Plan, d: Denomination) {
   require shop.is_valid(), is_an_option(shop, plan, d), banks_the_surplus(shop, plan, d)
   require reports_the_gap(shop, plan, d)
 
@@ -107,7 +107,7 @@ proof fn warning_follows(shop: Shop, plan: Plan, d: Denomination) {
   prove has_short_till(plan, d) == (kept(plan, d) < sum_of_minimums(plan, d))
 }
 
-proof fn floats_follow(shop: Shop, plan: Plan, d: Denomination, divided: Division) {
+proof fn float_rules_hold(shop: Shop, plan: Plan, d: Denomination, divided: Division) {
   require shop.is_valid(), divided.is_right_for(shop, d), plan.has_amounts_of(divided, d)
   require divided.disturbs_little(shop, d)
 
@@ -118,7 +118,7 @@ proof fn floats_follow(shop: Shop, plan: Plan, d: Denomination, divided: Divisio
   prove minimums_of(plan, d) == divided.minimums
 }
 
-proof fn fewest_follows(shop: Shop, plan: Plan, d: Denomination) {
+proof fn fewest_tills_rule_holds(shop: Shop, plan: Plan, d: Denomination) {
   require shop.is_valid(), is_an_option(shop, plan, d), disturbs_little(shop, plan, d)
 
   claim changes_fewest_tills(shop, plan, d)
@@ -169,7 +169,13 @@ proof fn fits_leeways(shop: Shop, plan: Plan, d: Denomination) {
   claim floats.sum() <= total and (total >= minimums_of(plan, d).sum() or floats.sum() == total)
 }
 
-proof fn moves_follow(shop: Shop, plan: Plan, d: Denomination, divided: Division, found: [Move]) {
+proof fn move_rules_hold(
+  shop: Shop,
+  plan: Plan,
+  d: Denomination,
+  divided: Division,
+  found: [Move],
+) {
   require shop.is_valid(), divided.is_reached(shop, d), plan.has_amounts_of(divided, d)
   require accounts_for_all(shop, plan, d), is_permutation(moves_of(plan.moves, d), found)
   require divided.changes.holding_back(plan.held_back.count(d)).are_made_by(found)
