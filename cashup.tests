@@ -1,4 +1,4 @@
-import ./helpers { cash_of, days_of, no_cash, r5s, usual_bags }
+import ./helpers { by_denomination, cash_of, has_gap, has_no_gap, no_cash, r5s, usual_bags }
 import ./shop { CountAt, Till, UseAt }
 
 // Two tills on an evening with plenty of large notes and 10c coins, and too few R5 coins.
@@ -74,7 +74,7 @@ test "a note is ordered by the bundle, unless its bag size is 1" {
   tills = [Till { counted: one, recent_days: days }]
   made = plan(Shop { tills, safe: no_cash, bag_sizes: usual_bags })
   expect made.order == cash_of([(:r200, 100)])
-  expect made.gap == no_cash and made.first_gap_day == days_of([])
+  expect has_no_gap(made)
 
   var bag_sizes = usual_bags
   bag_sizes.pieces[Int(Denomination.r200)] = 1
@@ -161,15 +161,15 @@ test "a day that's busier than the floor sets the minimum" {
 test "raising a floor raises the float, the order and the gap at once" {
   days = [r5s(30)]
   till = Till { counted: r5s(30), recent_days: days }
-  waits = days_of([(:r5, 3)])
+  waits = by_denomination([(:r5, 3)])
   before = plan(Shop { tills: [till], safe: r5s(90), bag_sizes: usual_bags, waits })
   expect before.moves.is_empty() and before.order == no_cash
-  expect before.gap == no_cash and before.first_gap_day == days_of([])
+  expect has_no_gap(before)
 
   raised = Till { ..till, floor: r5s(60) }
   after = plan(Shop { tills: [raised], safe: r5s(90), bag_sizes: usual_bags, waits })
   expect after.floats[0].cash == r5s(60) and after.safe == r5s(60) and after.order == r5s(120)
-  expect after.gap == r5s(60) and after.first_gap_day == days_of([(:r5, 3)])
+  expect has_gap(after, 60, from_day: 3)
 }
 
 test "a floor counts toward a till's share in a shortage" {
@@ -199,7 +199,7 @@ test "one freak day draws the other tills below their floors, and shows in its t
   expect made.floats.map(float => float.minimum) == [30, 30, 30, 30, 30, 3_000].map(r5s)
   expect made.floats.map(float => float.cash) == [3, 3, 3, 3, 6, 342].map(r5s)
   expect made.order == r5s(5_940)
-  expect made.gap == r5s(2_790) and made.first_gap_day == days_of([(:r5, 1)])
+  expect has_gap(made, 2_790, from_day: 1)
 }
 
 test "a new till's float comes from its floor alone" {

@@ -1,21 +1,30 @@
 import ./cash { Cash, Denomination }
-import ./cashup
+import ./cashup { Plan }
 import ./shop { Shop }
 
-// Returns cash that has the given counts, and none of anything else.
-pub fn cash_of(counts: [(Denomination, Int)]) -> Cash {
-  Cash.filled_by(wanted => counts.sum(((each, count)) => if each == wanted { count } else { 0 }))
+// Returns the given number for some denominations, and zero for the rest.
+pub fn by_denomination(given: [(Denomination, Int)]) -> [Int; 11] {
+  var numbers = [0; 11]
+  for (denomination, number) in given { numbers[Int(denomination)] += number }
+  numbers
 }
+
+// Returns cash that has the given counts, and none of anything else.
+pub fn cash_of(counts: [(Denomination, Int)]) -> Cash { Cash { pieces: by_denomination(counts) } }
 
 pub const no_cash = Cash { pieces: [0; 11] }
 
 // Coins come in bags of 20 to 100, and notes in bundles of 100.
 pub const usual_bags = Cash { pieces: [100, 100, 100, 50, 50, 20, 100, 100, 100, 100, 100] }
 
-// Returns the given number of days for some denominations, and zero for the rest.
-pub fn days_of(days: [(Denomination, Int)]) -> [Int; 11] { cash_of(days).pieces }
-
 pub fn r5s(count: Int) -> Cash { cash_of([(:r5, count)]) }
+
+// The plan has this gap of R5s, and no gap of anything else.
+pub fn has_gap(made: Plan, pieces: Int, from_day: Int) -> Bool {
+  made.gap == r5s(pieces) and made.first_gap_day == by_denomination([(:r5, from_day)])
+}
+
+pub fn has_no_gap(made: Plan) -> Bool { has_gap(made, 0, from_day: 0) }
 
 // Returns the line that the clerk is shown for a shop that gets no plan.
 pub fn refusal_of(refused: Shop) -> Text {

@@ -1,4 +1,4 @@
-import ./helpers { cash_of, days_of, no_cash, usual_bags }
+import ./helpers { by_denomination, cash_of, no_cash, usual_bags }
 
 const quiet_day = [no_cash]
 
@@ -40,9 +40,9 @@ test "a bag has to hold something" {
 test "a wait has to be from 0 to 7" {
   d = each(Denomination.all)
   empty = Shop { tills: [], safe: no_cash, bag_sizes: usual_bags }
-  expect Shop { ..empty, waits: days_of([(d, each(0, 1, 7))]) }.validate() succeeds
+  expect Shop { ..empty, waits: by_denomination([(d, each(0, 1, 7))]) }.validate() succeeds
 
-  waits = days_of([(d, each(-1, 8, Int.min_value(), Int.max_value()))])
+  waits = by_denomination([(d, each(-1, 8, Int.min_value(), Int.max_value()))])
   expect Shop { ..empty, waits }.validate() fails :bad_wait(d)
 }
 

@@ -4,7 +4,7 @@ import random
 import ./clerk { Evening, random_day, random_evening }
 import /cash
 import /cashup { Plan }
-import /helpers { days_of, no_cash, r5s, usual_bags }
+import /helpers { by_denomination, has_gap, has_no_gap, no_cash, r5s, usual_bags }
 import /moves { Move }
 import /shop { Delivery }
 
@@ -34,7 +34,7 @@ fn six_tills(in_each: Int, in_safe: Int) -> Evening {
     days: List.filled_by(6, _ => [r5s(30)]),
     floors: List.filled(6, no_cash),
     bag_sizes: usual_bags,
-    waits: days_of([(:r5, 3)]),
+    waits: by_denomination([(:r5, 3)]),
   }
 }
 
@@ -48,7 +48,7 @@ test "a shop that's closed tomorrow keeps its change, on that night and the next
   plan = plan_as_told(evening, closing(6, :closed_for_now))
   expect plan.floats.map(float => float.cash) == List.filled(6, r5s(30)) and plan.safe == r5s(540)
   expect plan.moves.is_empty() and plan.deposit == no_cash and plan.order == no_cash
-  expect plan.gap == no_cash and plan.first_gap_day == days_of([])
+  expect has_no_gap(plan)
 
   evening.trade_for_a_day(plan, List.filled(6, no_cash))
   for edit days in evening.days { days.push(no_cash) }
@@ -59,7 +59,7 @@ test "a till that's closed for good is emptied, and has no part in the reserve" 
   plan = plan_as_told(six_tills(in_each: 30, in_safe: 540), closing(1, :closed_for_good))
   expect plan.floats.map(float => float.cash) == List.filled(5, r5s(30)) + [no_cash]
   expect plan.safe == r5s(450) and plan.deposit == r5s(120) and plan.order == no_cash
-  expect plan.gap == no_cash and plan.first_gap_day == days_of([])
+  expect has_no_gap(plan)
 }
 
 test "in a shortage, what a till that's closed for good held is shared among the others" {
@@ -77,14 +77,14 @@ test "in a shortage, what a till that's closed for good held is shared among the
     Move { from: :till(2), to: :till(1), denomination: :r5, count: 5 },
   ]
   expect plan.order == r5s(60)
-  expect plan.gap == r5s(20) and plan.first_gap_day == days_of([(:r5, 1)])
+  expect has_gap(plan, 20, from_day: 1)
 }
 
 test "a till that's closed tomorrow has its share of a shortage, the order and the gap" {
   plan = plan_as_told(six_tills(in_each: 0, in_safe: 150), closing(1, :closed_for_now))
   expect plan.floats.map(float => float.cash) == List.filled(6, r5s(25))
   expect plan.order == r5s(580)
-  expect plan.gap == r5s(390) and plan.first_gap_day == days_of([(:r5, 1)])
+  expect has_gap(plan, 390, from_day: 1)
 }
 
 test "no till opens short in ten weeks, with one till or all six closed on every seventh day" {

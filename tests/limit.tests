@@ -2,7 +2,9 @@
 
 import /cash { Cash }
 import /cashup { Plan }
-import /helpers { cash_of, days_of, no_cash, r5s, refusal_of, usual_bags }
+import /helpers {
+  by_denomination, cash_of, has_gap, has_no_gap, no_cash, r5s, refusal_of, usual_bags,
+}
 import /moves { Move }
 import /shop { Delivery, Shop, Till }
 
@@ -74,10 +76,10 @@ test "with no collection, a till that's closed for good is emptied into the safe
 }
 
 test "the safe has what's held back on top of its reserve" {
-  made = plan_till(r100s(50), r100s(10), r100s(15), 100_000, waits: days_of([(:r100, 2)]))
+  made = plan_till(r100s(50), r100s(10), r100s(15), 100_000, waits: by_denomination([(:r100, 2)]))
   expect made.floats[0].cash == r100s(20) and made.deposit == r100s(10)
   expect made.safe == r100s(35) and made.held_back == r100s(15)
-  expect made.order == no_cash and made.gap == no_cash
+  expect made.order == no_cash and has_no_gap(made)
 }
 
 test "coins go after the notes, if there's room" {
@@ -92,7 +94,7 @@ test "notes that are held back go straight to the safe, and don't stand in for s
   made = plan_till(cash_of([(:r5, 10), (:r200, 8)]), r5s(30), no_cash, 100_000)
   expect made.floats[0].cash == r5s(10) and made.deposit == r200s(5)
   expect made.held_back == r200s(3) and made.safe == r200s(3)
-  expect made.order == r5s(60) and made.gap == r5s(20) and made.first_gap_day == days_of([(:r5, 1)])
+  expect made.order == r5s(60) and has_gap(made, 20, from_day: 1)
   expect made.moves == [
     Move { from: :till(0), to: :safe, denomination: :r200, count: 3 },
     Move { from: :till(0), to: :deposit, denomination: :r200, count: 5 },

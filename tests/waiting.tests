@@ -1,7 +1,9 @@
 // Plans for change that takes days to come.
 
 import /cashup { Float, Plan }
-import /helpers { cash_of, days_of, no_cash, r5s, refusal_of, usual_bags }
+import /helpers {
+  by_denomination, cash_of, has_gap, has_no_gap, no_cash, r5s, refusal_of, usual_bags,
+}
 import /moves { Move }
 import /shop { Delivery, Shop, Till }
 
@@ -11,16 +13,9 @@ fn r5s_due(count: Int, day: Int) -> Delivery { Delivery { cash: r5s(count), due_
 fn plan_r5s(in_till: Int, in_safe: Int, wait: Int, deliveries: [Delivery] = []) -> Plan {
   days = [r5s(30)]
   tills = [Till { counted: r5s(in_till), recent_days: days }]
-  waits = days_of([(:r5, wait)])
+  waits = by_denomination([(:r5, wait)])
   cashup.plan(Shop { tills, safe: r5s(in_safe), bag_sizes: usual_bags, waits, deliveries })
 }
-
-// The plan has this gap of R5s, and no gap of anything else.
-fn has_gap(made: Plan, pieces: Int, from_day: Int) -> Bool {
-  made.gap == r5s(pieces) and made.first_gap_day == days_of([(:r5, from_day)])
-}
-
-fn has_no_gap(made: Plan) -> Bool { has_gap(made, 0, from_day: 0) }
 
 test "the safe keeps the minimums for each day of the wait" {
   made = plan_r5s(in_till: 30, in_safe: 130, wait: 3)
@@ -82,7 +77,7 @@ test "a shortage is shared out without the change that's on its way" {
     Till { counted: no_cash, recent_days: busy_days },
     Till { counted: r5s(20), recent_days: quiet_days },
   ]
-  waits = days_of([(:r5, 2)])
+  waits = by_denomination([(:r5, 2)])
   deliveries = [r5s_due(40, day: 1), r5s_due(25, day: 2)]
   made = cashup.plan(Shop { tills, safe: no_cash, bag_sizes: usual_bags, waits, deliveries })
   expect made.floats.map(float => float.cash) == [r5s(15), r5s(5)]
@@ -95,7 +90,7 @@ test "each denomination has its own reserve, and a delivery doesn't stand in for
   days = [tens]
   tills = [Till { counted: tens, recent_days: days }]
   safe = cash_of([(:r20, 55), (:r100, 55)])
-  waits = days_of([(:r20, 3)])
+  waits = by_denomination([(:r20, 3)])
   deliveries = [Delivery { cash: cash_of([(:r20, 100)]), due_day: 1 }]
   made = cashup.plan(Shop { tills, safe, bag_sizes: usual_bags, waits, deliveries })
   expect made.safe == cash_of([(:r20, 30), (:r100, 10)])
@@ -108,17 +103,17 @@ test "each denomination has its own order and gap, though they share a delivery"
   days = [counted]
   tills = [Till { counted, recent_days: days }]
   safe = cash_of([(:r2, 60), (:r5, 15)])
-  waits = days_of([(:r2, 4), (:r5, 2)])
+  waits = by_denomination([(:r2, 4), (:r5, 2)])
   deliveries = [Delivery { cash: cash_of([(:r2, 50), (:r5, 20)]), due_day: 3 }]
   made = cashup.plan(Shop { tills, safe, bag_sizes: usual_bags, waits, deliveries })
   expect made.moves.is_empty() and made.order == cash_of([(:r2, 100), (:r5, 60)])
   expect made.gap == cash_of([(:r2, 40), (:r5, 15)])
-  expect made.first_gap_day == days_of([(:r2, 3), (:r5, 2)])
+  expect made.first_gap_day == by_denomination([(:r2, 3), (:r5, 2)])
 }
 
 test "the largest floor with the longest wait is ordered eight times over" {
   tills = [Till { counted: no_cash, recent_days: [], floor: r5s(1_000_000_000) }]
-  waits = days_of([(:r5, 7)])
+  waits = by_denomination([(:r5, 7)])
   made = cashup.plan(Shop { tills, safe: no_cash, bag_sizes: usual_bags, waits })
   expect made.order == r5s(8_000_000_000) and has_gap(made, 7_000_000_000, from_day: 1)
 
@@ -130,7 +125,7 @@ test "the largest floor with the longest wait is ordered eight times over" {
 
 test "a refusal goes through the bag sizes, the waits, and then a delivery's counts and due day" {
   deliveries = [r5s_due(20, day: 1), r5s_due(-1, day: 0)]
-  waits = days_of([(:r2, -1), (:r5, 8)])
+  waits = by_denomination([(:r2, -1), (:r5, 8)])
   bad = Shop { tills: [], safe: no_cash, bag_sizes: usual_bags, waits, deliveries }
 
   var bag_sizes = usual_bags
@@ -139,7 +134,7 @@ test "a refusal goes through the bag sizes, the waits, and then a delivery's cou
     == "the bag size for R200 has to be from 1 to 1000000000"
   expect refusal_of(bad) == "the wait for R2 has to be from 0 to 7"
 
-  no_waits = Shop { ..bad, waits: days_of([]) }
+  no_waits = Shop { ..bad, waits: by_denomination([]) }
   expect refusal_of(no_waits) == "delivery 2's count of R5 has to be from 0 to 1000000000"
   expect refusal_of(Shop { ..no_waits, deliveries: [r5s_due(20, day: 1), r5s_due(0, day: 0)] })
     == "delivery 2's due day has to be from 1 to 1000000000"
