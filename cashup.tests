@@ -1,4 +1,7 @@
-import ./helpers { by_denomination, cash_of, has_gap, has_no_gap, no_cash, r5s, usual_bags }
+import ./helpers {
+  by_denomination, cash_of, has_gap, has_no_gap, no_cash, plan_one_till, r5s, refusal_of,
+  usual_bags,
+}
 import ./shop { CountAt, Till, UseAt }
 
 // Two tills on an evening with plenty of large notes and 10c coins, and too few R5 coins.
@@ -88,9 +91,7 @@ test "with no tills, all but the loose coins goes to the bank" {
 }
 
 test "a shop with no cash orders two busy days of change" {
-  days = [cash_of([(:r1, 60), (:r10, 20)])]
-  tills = [Till { counted: no_cash, recent_days: days }]
-  made = plan(Shop { tills, safe: no_cash, bag_sizes: usual_bags })
+  made = plan_one_till(counted: no_cash, used: cash_of([(:r1, 60), (:r10, 20)]), safe: no_cash)
   expect made.floats[0].cash == no_cash
   expect made.order == cash_of([(:r1, 150), (:r10, 100)])
 }
@@ -99,35 +100,43 @@ test "a shop with a bad number gets no plan" {
   expect plan(Shop { tills: [], safe: no_cash, bag_sizes: no_cash }) fails :bad_bag_size(:c10)
 }
 
-// Returns why the shop is refused. It always is, since no bag sizes are given.
-fn refusal(tills: [Till], safe: Cash) -> Problem {
-  _ = plan(Shop { tills, safe, bag_sizes: no_cash }) catch problem { return problem }
-  panic("a shop with no bag sizes got a plan")
-}
-
 test "a refusal goes through the tills in turn, the safe and then the bag sizes" {
   bad = cash_of([(:r5, -1)])
   days = [no_cash]
   good = Till { counted: no_cash, recent_days: days }
   new = Till { counted: no_cash, recent_days: [] }
   miscounted = Till { counted: bad, recent_days: days }
+  tills = [good, good, good]
+  refused = Shop { tills, safe: bad, bag_sizes: no_cash }
 
-  expect refusal([good, new, miscounted], bad) == :no_recent_days(1)
-  expect refusal([good, good, miscounted], bad)
-    == :bad_till_count(CountAt { till: 2, denomination: :r5 })
-  expect refusal([good, good, good], bad) == :bad_safe_count(:r5)
-  expect refusal([good, good, good], no_cash) == :bad_bag_size(:c10)
+  expect plan(Shop { ..refused, tills: [good, new, miscounted] }) fails :no_recent_days(1)
+  expect plan(Shop { ..refused, tills: [good, good, miscounted] }) fails :bad_till_count(CountAt {
+    till: 2,
+    denomination: :r5,
+  })
+
+  expect plan(refused) fails :bad_safe_count(:r5)
+  expect plan(Shop { ..refused, safe: no_cash }) fails :bad_bag_size(:c10)
 }
 
 test "in a till, a refusal names the count before the days, and the smallest denomination" {
   bad = cash_of([(:r2, -1), (:r50, -1)])
   days = [no_cash, cash_of([(:r100, -1), (:r200, -1)]), bad]
-  miscount: Problem = :bad_till_count(CountAt { till: 0, denomination: :r2 })
+  refused = Shop { tills: [], safe: no_cash, bag_sizes: no_cash }
 
-  expect refusal([Till { counted: bad, recent_days: days }], no_cash) == miscount
-  expect refusal([Till { counted: bad, recent_days: [] }], no_cash) == miscount
-  expect refusal([Till { counted: no_cash, recent_days: days }], no_cash)
-    == :bad_use(UseAt { till: 0, day: 1, denomination: :r100 })
+  for till in [Till { counted: bad, recent_days: days }, Till { counted: bad, recent_days: [] }] {
+    expect plan(Shop { ..refused, tills: [till] }) fails :bad_till_count(CountAt {
+      till: 0,
+      denomination: :r2,
+    })
+  }
+
+  misused = [Till { counted: no_cash, recent_days: days }]
+  expect plan(Shop { ..refused, tills: misused }) fails :bad_use(UseAt {
+    till: 0,
+    day: 1,
+    denomination: :r100,
+  })
 }
 
 test "a floor keeps a till that had no R5s to give from having them all banked" {
@@ -209,7 +218,8 @@ test "a new till's float comes from its floor alone" {
   expect made.floats == [Float { cash: r5s(10), minimum: r5s(10) }]
   expect made.safe == r5s(15) and made.deposit == r200s and made.order == no_cash
 
-  expect shop.describe(refusal([Till { ..till, floor: no_cash }], r5s(25)))
+  floorless = Till { ..till, floor: no_cash }
+  expect refusal_of(Shop { tills: [floorless], safe: r5s(25), bag_sizes: no_cash })
     == "till 1 has no recent days to base its float on"
 }
 
@@ -225,10 +235,14 @@ test "in a till, a refusal names the floor after the count and before the days" 
   good = Till { counted: no_cash, recent_days: quiet_days }
   floor = cash_of([(:r2, -1), (:r5, 1_000_000_001)])
   bad = Till { counted: no_cash, recent_days: bad_days, floor }
+  refused = Shop { tills: [], safe: no_cash, bag_sizes: no_cash }
 
   floor_refusal = "till 2's floor of R2 has to be from 0 to 1000000000"
-  expect shop.describe(refusal([good, bad], no_cash)) == floor_refusal
-  expect shop.describe(refusal([good, Till { ..bad, recent_days: [] }], no_cash)) == floor_refusal
-  expect shop.describe(refusal([good, Till { ..bad, counted: cash_of([(:r200, -1)]) }], no_cash))
+  expect refusal_of(Shop { ..refused, tills: [good, bad] }) == floor_refusal
+  expect refusal_of(Shop { ..refused, tills: [good, Till { ..bad, recent_days: [] }] })
+    == floor_refusal
+
+  miscounted = Till { ..bad, counted: cash_of([(:r200, -1)]) }
+  expect refusal_of(Shop { ..refused, tills: [good, miscounted] })
     == "till 2's count of R200 has to be from 0 to 1000000000"
 }

@@ -1,6 +1,6 @@
 import ./cash { Cash, Denomination }
 import ./cashup { Plan }
-import ./shop { Shop }
+import ./shop { Delivery, Shop, Till }
 
 // Returns the given number for some denominations, and zero for the rest.
 pub fn by_denomination(given: [(Denomination, Int)]) -> [Int; 11] {
@@ -18,6 +18,20 @@ pub const no_cash = Cash { pieces: [0; 11] }
 pub const usual_bags = Cash { pieces: [100, 100, 100, 50, 50, 20, 100, 100, 100, 100, 100] }
 
 pub fn r5s(count: Int) -> Cash { cash_of([(:r5, count)]) }
+
+// Plans for one till, which gave `used` on its one recent day.
+pub fn plan_one_till(
+  counted: Cash,
+  used: Cash,
+  safe: Cash,
+  waits: [Int; 11] = [0; 11],
+  deliveries: [Delivery] = [],
+  deposit_limit: Int = 0,
+) -> Plan {
+  days = [used]
+  tills = [Till { counted, recent_days: days }]
+  cashup.plan(Shop { tills, safe, bag_sizes: usual_bags, waits, deliveries, deposit_limit })
+}
 
 // The plan has this gap of R5s, and no gap of anything else.
 pub fn has_gap(made: Plan, pieces: Int, from_day: Int) -> Bool {

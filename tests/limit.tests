@@ -3,27 +3,15 @@
 import /cash { Cash }
 import /cashup { Plan }
 import /helpers {
-  by_denomination, cash_of, has_gap, has_no_gap, no_cash, r5s, refusal_of, usual_bags,
+  by_denomination, cash_of, has_gap, has_no_gap, no_cash, plan_one_till, r5s, refusal_of,
+  usual_bags,
 }
 import /moves { Move }
-import /shop { Delivery, Shop, Till }
+import /shop { Delivery, Shop }
 
 // Plans for a shop with no tills.
 fn plan_safe(safe: Cash, deposit_limit: Int) -> Plan {
   cashup.plan(Shop { tills: [], safe, bag_sizes: usual_bags, deposit_limit })
-}
-
-// Plans for one till, which gave `used` on its one recent day.
-fn plan_till(
-  counted: Cash,
-  used: Cash,
-  safe: Cash,
-  limit: Int,
-  waits: [Int; 11] = [0; 11],
-) -> Plan {
-  days = [used]
-  tills = [Till { counted, recent_days: days }]
-  cashup.plan(Shop { tills, safe, bag_sizes: usual_bags, waits, deposit_limit: limit })
 }
 
 fn r100s(count: Int) -> Cash { cash_of([(:r100, count)]) }
@@ -66,7 +54,7 @@ test "a limit of 1 cent holds everything back" {
 
 test "with no collection, a till that's closed for good is emptied into the safe" {
   counted = cash_of([(:r5, 47), (:r200, 3)])
-  made = plan_till(counted, no_cash, no_cash, 1)
+  made = plan_one_till(counted, no_cash, no_cash, deposit_limit: 1)
   expect made.moves == [
     Move { from: :till(0), to: :safe, denomination: :r5, count: 47 },
     Move { from: :till(0), to: :safe, denomination: :r200, count: 3 },
@@ -76,7 +64,8 @@ test "with no collection, a till that's closed for good is emptied into the safe
 }
 
 test "the safe has what's held back on top of its reserve" {
-  made = plan_till(r100s(50), r100s(10), r100s(15), 100_000, waits: by_denomination([(:r100, 2)]))
+  waits = by_denomination([(:r100, 2)])
+  made = plan_one_till(r100s(50), r100s(10), r100s(15), waits, deposit_limit: 100_000)
   expect made.floats[0].cash == r100s(20) and made.deposit == r100s(10)
   expect made.safe == r100s(35) and made.held_back == r100s(15)
   expect made.order == no_cash and has_no_gap(made)
@@ -84,14 +73,15 @@ test "the safe has what's held back on top of its reserve" {
 
 test "coins go after the notes, if there's room" {
   safe = cash_of([(:r5, 130), (:r200, 5)])
-  expect plan_till(r5s(30), r5s(30), safe, 150_000).deposit == cash_of([(:r5, 100), (:r200, 5)])
+  expect plan_one_till(r5s(30), r5s(30), safe, deposit_limit: 150_000).deposit
+    == cash_of([(:r5, 100), (:r200, 5)])
 
-  made = plan_till(r5s(30), r5s(30), safe, 100_000)
+  made = plan_one_till(r5s(30), r5s(30), safe, deposit_limit: 100_000)
   expect made.deposit == r200s(5) and made.safe == r5s(130) and made.held_back == r5s(100)
 }
 
 test "notes that are held back go straight to the safe, and don't stand in for scarce coins" {
-  made = plan_till(cash_of([(:r5, 10), (:r200, 8)]), r5s(30), no_cash, 100_000)
+  made = plan_one_till(cash_of([(:r5, 10), (:r200, 8)]), r5s(30), no_cash, deposit_limit: 100_000)
   expect made.floats[0].cash == r5s(10) and made.deposit == r200s(5)
   expect made.held_back == r200s(3) and made.safe == r200s(3)
   expect made.order == r5s(60) and has_gap(made, 20, from_day: 1)

@@ -2,19 +2,17 @@
 
 import /cashup { Float, Plan }
 import /helpers {
-  by_denomination, cash_of, has_gap, has_no_gap, no_cash, r5s, refusal_of, usual_bags,
+  by_denomination, cash_of, has_gap, has_no_gap, no_cash, plan_one_till, r5s, refusal_of,
+  usual_bags,
 }
 import /moves { Move }
 import /shop { Delivery, Shop, Till }
 
 fn r5s_due(count: Int, day: Int) -> Delivery { Delivery { cash: r5s(count), due_day: day } }
 
-// Plans for one till, which gave 30 R5s on its one recent day.
+// The shop has nothing but R5s, and its till's day is 30 of them.
 fn plan_r5s(in_till: Int, in_safe: Int, wait: Int, deliveries: [Delivery] = []) -> Plan {
-  days = [r5s(30)]
-  tills = [Till { counted: r5s(in_till), recent_days: days }]
-  waits = by_denomination([(:r5, wait)])
-  cashup.plan(Shop { tills, safe: r5s(in_safe), bag_sizes: usual_bags, waits, deliveries })
+  plan_one_till(r5s(in_till), r5s(30), r5s(in_safe), by_denomination([(:r5, wait)]), deliveries)
 }
 
 test "the safe keeps the minimums for each day of the wait" {
@@ -87,12 +85,10 @@ test "a shortage is shared out without the change that's on its way" {
 
 test "each denomination has its own reserve, and a delivery doesn't stand in for it" {
   tens = cash_of([(:r20, 10), (:r100, 10)])
-  days = [tens]
-  tills = [Till { counted: tens, recent_days: days }]
   safe = cash_of([(:r20, 55), (:r100, 55)])
   waits = by_denomination([(:r20, 3)])
   deliveries = [Delivery { cash: cash_of([(:r20, 100)]), due_day: 1 }]
-  made = cashup.plan(Shop { tills, safe, bag_sizes: usual_bags, waits, deliveries })
+  made = plan_one_till(tens, tens, safe, waits, deliveries)
   expect made.safe == cash_of([(:r20, 30), (:r100, 10)])
   expect made.deposit == cash_of([(:r20, 25), (:r100, 45)])
   expect made.order == no_cash and has_no_gap(made)
@@ -100,12 +96,10 @@ test "each denomination has its own reserve, and a delivery doesn't stand in for
 
 test "each denomination has its own order and gap, though they share a delivery" {
   counted = cash_of([(:r2, 50), (:r5, 30)])
-  days = [counted]
-  tills = [Till { counted, recent_days: days }]
   safe = cash_of([(:r2, 60), (:r5, 15)])
   waits = by_denomination([(:r2, 4), (:r5, 2)])
   deliveries = [Delivery { cash: cash_of([(:r2, 50), (:r5, 20)]), due_day: 3 }]
-  made = cashup.plan(Shop { tills, safe, bag_sizes: usual_bags, waits, deliveries })
+  made = plan_one_till(counted, counted, safe, waits, deliveries)
   expect made.moves.is_empty() and made.order == cash_of([(:r2, 100), (:r5, 60)])
   expect made.gap == cash_of([(:r2, 40), (:r5, 15)])
   expect made.first_gap_day == by_denomination([(:r2, 3), (:r5, 2)])
