@@ -1,107 +1,12 @@
 // Plays a clerk who carries out plans for generated shops, and then checks each drawer.
 
 import random
+import ./simulated_shop { Evening, cents, random_day, random_evening, worth }
 import /cash { Cash }
 import /cashup { Plan }
 import /moves { Place }
-import /shop { Delivery, Shop, Till }
 
 const first_note = 6
-const cents = [10, 20, 50, 100, 200, 500, 1_000, 2_000, 5_000, 10_000, 20_000]
-
-// A shop's numbers, in a form that owns its recent days. The last drawer is the safe.
-pub data Evening {
-  drawers: List<Cash>,
-  days: List<List<Cash>>,
-  floors: List<Cash>,
-  bag_sizes: Cash,
-  waits: [Int; 11] = [0; 11],
-  deliveries: List<Delivery> = [],
-  deposit_limit: Int = 0,
-}
-
-pub fn Evening.wait(self, d: Int) -> Int {
-  if @waits[d] == 0 { 1 } else { @waits[d] }
-}
-
-fn Evening.due_on(self, d: Int, day: Int) -> Int {
-  @deliveries.filter(delivery => delivery.due_day == day).sum(delivery => delivery.cash.pieces[d])
-}
-
-pub fn Evening.plan(self) -> Plan {
-  tills = List.filled_by(@days.size, i => Till {
-    counted: @drawers[i],
-    recent_days: @days[i],
-    floor: @floors[i],
-  })
-
-  cashup.plan(Shop {
-    tills,
-    safe: @drawers[@days.size],
-    bag_sizes: @bag_sizes,
-    waits: @waits,
-    deliveries: @deliveries,
-    deposit_limit: @deposit_limit,
-  })
-}
-
-fn worth(amount: Cash) -> Int { List.filled_by(11, d => amount.pieces[d] * cents[d]).sum() }
-
-fn random_cash(edit rng: random.Rng, least: Int, most: Int) -> Cash {
-  var cash = Cash { pieces: [least; 11] }
-  for edit count in cash.pieces { count += rng.below(most - least + 1) }
-  cash
-}
-
-// A small scale makes ties and zeros common, and the largest reaches the limit on a count.
-pub fn random_evening(seed: u32) -> Evening {
-  var rng = random.new(seed)
-  scale = [1, 4, 300, 1_000_000_000][rng.below(4)]
-  till_count = rng.below(9)
-
-  bag_sizes = random_cash(edit rng, 1, scale)
-  var evening = Evening { drawers: [], days: [], floors: [], bag_sizes }
-  for _ in 0..=till_count { evening.drawers.push(random_cash(edit rng, 0, scale)) }
-
-  // Half of the shops have no floors. In the rest, some tills are new, and have only a floor.
-  has_floors = rng.below(2) == 0
-  for _ in 0..till_count {
-    highest_floor = if has_floors { scale / (1 + rng.below(4)) } else { 0 }
-    floor = random_cash(edit rng, 0, highest_floor)
-    is_new = floor.pieces.sum() > 0 and rng.below(4) == 0
-
-    var days = List<Cash>()
-    busiest = scale / (1 + rng.below(4))
-    day_count = if is_new { 0 } else { 1 + rng.below(3) }
-    for _ in 0..day_count { days.push(random_cash(edit rng, 0, busiest)) }
-    evening.days.push(days)
-    evening.floors.push(floor)
-  }
-
-  // Two shops in three have waits, and two in three have deliveries, of which some are due too
-  // late.
-  if rng.below(3) > 0 { evening.waits = random_cash(edit rng, 0, 7).pieces }
-  delivery_count = if rng.below(3) > 0 { 1 + rng.below(12) } else { 0 }
-  for _ in 0..delivery_count {
-    evening.deliveries.push(Delivery {
-      cash: random_cash(edit rng, 0, scale),
-      due_day: 1 + rng.below(9),
-    })
-  }
-
-  // Half of the shops have a limit, which is near their whole deposit's worth or anywhere below it.
-  if rng.below(2) == 0 {
-    whole = worth(evening.plan().deposit)
-    limit = if rng.below(4) == 0 { whole - 1 + rng.below(3) } else { rng.below(whole + 1) }
-    evening.deposit_limit = if 1 <= limit <= 1_000_000_000 {
-      limit
-    } else {
-      1 + rng.below(1_000_000_000)
-    }
-  }
-
-  evening
-}
 
 // Returns the tills, the safe and the deposit after the moves, which are made in a shuffled order.
 fn carry_out(evening: Evening, plan: Plan, seed: u32) -> List<Cash> {
@@ -225,11 +130,10 @@ test "counting again after the moves finds nothing more to do, but bank what was
   evening = random_evening(seed)
   plan = evening.plan()
   drawers = plan.floats.map(float => float.cash) + [plan.safe]
+  recounted = Evening { ..evening, drawers, deposit_limit: 0 }
+  if recounted.has_overfull_drawer() { return }
 
-  // At the largest scale, a drawer can end up with more than a caller may pass in.
-  if drawers.any(drawer => drawer.pieces.any(count => count > cash.max_count)) { return }
-
-  again = Evening { ..evening, drawers, deposit_limit: 0 }.plan()
+  again = recounted.plan()
   expect again.deposit == plan.held_back and again.order == plan.order
   expect again.moves.all(move => move.from == :safe and move.to == :deposit)
   expect again.moves.size == plan.held_back.pieces.count(count => count > 0)
@@ -256,19 +160,6 @@ test "the waits change no minimum and no float" (seed: u32) {
   expect Evening { ..evening, waits: [0; 11] }.plan().floats == evening.plan().floats
 }
 
-// Lists an order as deliveries, each due on some day within its denomination's wait.
-pub fn Evening.send_for(edit self, order: Cash, edit rng: random.Rng) {
-  for d, ordered in order.pieces {
-    var left = ordered
-    while left > 0 {
-      var part = Cash { pieces: [0; 11] }
-      part.pieces[d] = min(left, cash.max_count)
-      left -= part.pieces[d]
-      @deliveries.push(Delivery { cash: part, due_day: 1 + rng.below(@wait(d)) })
-    }
-  }
-}
-
 test "nothing is ordered twice" (seed: u32) {
   var evening = random_evening(seed), rng = random.new(seed)
   order = evening.plan().order
@@ -276,39 +167,12 @@ test "nothing is ordered twice" (seed: u32) {
   expect evening.plan().order == Cash { pieces: [0; 11] }
 }
 
-// Returns the change that each till is asked for, on a day that's no busier than its minimums.
-pub fn random_day(plan: Plan, edit rng: random.Rng) -> List<Cash> {
-  var wanted = plan.floats.map(float => float.minimum)
-  for edit till in wanted {
-    for edit count in till.pieces {
-      if rng.below(2) != 0 { count = rng.below(count + 1) }
-    }
-  }
-
-  wanted
-}
-
-// Carries out the plan, and trades until the next closing. The tills give what they can of the
-// change that's wanted, and take in none.
-pub fn Evening.trade_for_a_day(edit self, plan: Plan, wanted: [Cash]) {
-  @drawers = plan.floats.map(float => float.cash) + [plan.safe]
-  for i, float in plan.floats {
-    for d, count in float.cash.pieces { @drawers[i].pieces[d] -= min(wanted[i].pieces[d], count) }
-  }
-
-  // The deliveries are carried from night to night as README.md says.
-  for d in 0..11 { @drawers[plan.floats.size].pieces[d] += @due_on(d, 1) }
-  @deliveries.retain(delivery => delivery.due_day > 1)
-  for edit delivery in @deliveries { delivery.due_day -= 1 }
-}
-
 test "a till only opens short if the gap warned of it, and never after the first wait" (seed: u32) {
   var evening = random_evening(seed), rng = random.new(seed)
   warning = evening.plan()
 
   for day in 1..=20 {
-    // At the largest scale, a drawer can end up with more than a caller may pass in.
-    if evening.drawers.any(drawer => drawer.pieces.any(count => count > cash.max_count)) { return }
+    if evening.has_overfull_drawer() { return }
 
     plan = evening.plan()
     for d in 0..11 {

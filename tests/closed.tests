@@ -1,8 +1,7 @@
 // Plays a clerk whose tills close, and who passes them as README.md and cashup.h say to.
 
 import random
-import ./clerk { Evening, random_day, random_evening }
-import /cash
+import ./simulated_shop { Evening, random_day, random_evening }
 import /cashup { Plan }
 import /helpers { by_denomination, has_gap, has_no_gap, no_cash, r5s, usual_bags }
 import /moves { Move }
@@ -131,8 +130,7 @@ test "no till opens short after the first wait, whichever tills close, and on wh
   days_kept = [3, 7, 50][rng.below(3)]
 
   for day in 1..=40 {
-    // At the largest scale, a drawer can end up with more than a caller may pass in.
-    if evening.drawers.any(drawer => drawer.pieces.any(count => count > cash.max_count)) { return }
+    if evening.has_overfull_drawer() { return }
 
     open_and_close(edit tills, spell, edit rng)
     plan = plan_as_told(evening, tills)
