@@ -15,7 +15,7 @@
 
 enum { DAYS = 7 };
 
-static const cashup_Cash bag_sizes = {{{100, 100, 100, 100, 50, 20, 100, 100, 100, 100, 100}}};
+static const cashup_Cash usual_bags = {{{100, 100, 100, 100, 50, 20, 100, 100, 100, 100, 100}}};
 
 static void *zeroed(size_t count, size_t size) {
   void *memory = calloc(count, size);
@@ -64,7 +64,7 @@ static void expect_moves_reach_plan(const cashup_Shop *shop, const cashup_Plan *
   free(places);
 }
 
-static void expect_fair_and_bagged(const cashup_Plan *plan) {
+static void expect_fair_and_bagged(const cashup_Shop *shop, const cashup_Plan *plan) {
   for (int d = 0; d < cashup_denomination_count; d++) {
     bool is_any_short = false, has_any_extra = false;
     for (size_t i = 0; i < plan->floats.size; i++) {
@@ -75,7 +75,7 @@ static void expect_fair_and_bagged(const cashup_Plan *plan) {
     EXPECT(!(is_any_short && has_any_extra));
 
     bool is_coin = d <= cashup_Denomination_r5;
-    EXPECT(!is_coin || plan->deposit.pieces.data[d] % bag_sizes.pieces.data[d] == 0);
+    EXPECT(!is_coin || plan->deposit.pieces.data[d] % shop->bag_sizes.pieces.data[d] == 0);
   }
 }
 
@@ -114,7 +114,7 @@ static void expect_order_and_gap(const cashup_Shop *shop, const cashup_Plan *pla
     }
     EXPECT(plan->gap.pieces.data[d] == gap && plan->first_gap_day.data[d] == first_gap_day);
 
-    int64_t bag = bag_sizes.pieces.data[d], shortfall = balance < minimums ? minimums - balance : 0;
+    int64_t bag = shop->bag_sizes.pieces.data[d], shortfall = balance < minimums ? minimums - balance : 0;
     EXPECT(plan->order.pieces.data[d] == (shortfall + bag - 1) / bag * bag);
   }
 }
@@ -139,7 +139,7 @@ static void expect_limit_kept(const cashup_Shop *shop, const cashup_Plan *plan) 
     EXPECT(plan->safe.pieces.data[d] == whole.ok.safe.pieces.data[d] + held);
 
     room -= going * cents[d];
-    int64_t lot = d <= cashup_Denomination_r5 ? bag_sizes.pieces.data[d] : 1;
+    int64_t lot = d <= cashup_Denomination_r5 ? shop->bag_sizes.pieces.data[d] : 1;
     EXPECT(room >= 0 && (held == 0 || room < lot * cents[d]));
   }
   cashup_drop_Plan(&whole.ok);
@@ -149,7 +149,7 @@ static void expect_good_plan(const cashup_Shop *shop) {
   cashup_PlanOrProblem made = cashup_plan(shop);
   EXPECT(made.kind == cashup_PlanOrProblem_ok);
   expect_moves_reach_plan(shop, &made.ok);
-  expect_fair_and_bagged(&made.ok);
+  expect_fair_and_bagged(shop, &made.ok);
   expect_minimums(shop, &made.ok);
   expect_order_and_gap(shop, &made.ok);
   expect_limit_kept(shop, &made.ok);
@@ -165,7 +165,7 @@ static void test_random_shop(size_t till_count, int64_t most_counted, int64_t mo
     if (has_floors) tills[i].floor = random_cash(most_used);
   }
 
-  cashup_Shop shop = {.tills = {tills, till_count}, .safe = random_cash(most_counted), .bag_sizes = bag_sizes};
+  cashup_Shop shop = {.tills = {tills, till_count}, .safe = random_cash(most_counted), .bag_sizes = usual_bags};
   expect_good_plan(&shop);
 
   // The same shop with waits, and a delivery for each till. Some are due after the longest wait.
@@ -187,8 +187,19 @@ static void test_random_shop(size_t till_count, int64_t most_counted, int64_t mo
   free(tills);
 }
 
+// With the usual bags, this shop's order, deposit and what's held back would all be wrong.
+static void test_other_bag_sizes(void) {
+  cashup_Cash day = {.pieces.data[cashup_Denomination_r200] = 1};
+  cashup_Till till = {.counted = day, .recent_days = {&day, 1}};
+  cashup_Shop shop = {.tills = {&till, 1}, .bag_sizes = usual_bags, .deposit_limit = 40000};
+  shop.safe.pieces.data[cashup_Denomination_r5] = 100;
+  shop.bag_sizes.pieces.data[cashup_Denomination_r5] = 50;
+  shop.bag_sizes.pieces.data[cashup_Denomination_r200] = 1;
+  expect_good_plan(&shop);
+}
+
 static void test_no_tills(void) {
-  cashup_Shop shop = {.tills = {NULL, 0}, .bag_sizes = bag_sizes};
+  cashup_Shop shop = {.tills = {NULL, 0}, .bag_sizes = usual_bags};
   shop.safe.pieces.data[cashup_Denomination_r5] = 47;
 
   cashup_PlanOrProblem made = cashup_plan(&shop);
@@ -201,7 +212,7 @@ static void test_no_tills(void) {
 static void test_refusals(void) {
   cashup_Cash day = {0};
   cashup_Till tills[2] = {{.recent_days = {&day, 1}}, {.recent_days = {NULL, 0}}};
-  cashup_Shop shop = {.tills = {tills, 2}, .bag_sizes = bag_sizes};
+  cashup_Shop shop = {.tills = {tills, 2}, .bag_sizes = usual_bags};
 
   cashup_PlanOrProblem made = cashup_plan(&shop);
   EXPECT(made.kind == cashup_PlanOrProblem_failed);
@@ -219,7 +230,7 @@ static void test_refusals(void) {
 
 static void test_new_till(void) {
   cashup_Till till = {.recent_days = {NULL, 0}, .floor.pieces.data[cashup_Denomination_r5] = 10};
-  cashup_Shop shop = {.tills = {&till, 1}, .bag_sizes = bag_sizes};
+  cashup_Shop shop = {.tills = {&till, 1}, .bag_sizes = usual_bags};
   shop.safe.pieces.data[cashup_Denomination_r5] = 25;
 
   cashup_PlanOrProblem made = cashup_plan(&shop);
@@ -235,7 +246,7 @@ static void test_new_till(void) {
 
 static void test_bad_waits_and_deliveries(void) {
   cashup_Delivery deliveries[2] = {{.due_day = 1}, {.cash.pieces.data[cashup_Denomination_r5] = -1}};
-  cashup_Shop shop = {.bag_sizes = bag_sizes, .deliveries = {deliveries, 2}};
+  cashup_Shop shop = {.bag_sizes = usual_bags, .deliveries = {deliveries, 2}};
 
   shop.waits.data[cashup_Denomination_r2] = cashup_max_wait + 1;
   cashup_PlanOrProblem made = cashup_plan(&shop);
@@ -255,7 +266,7 @@ static void test_bad_waits_and_deliveries(void) {
 }
 
 static void test_bad_deposit_limit(void) {
-  cashup_Shop shop = {.bag_sizes = bag_sizes, .deposit_limit = cashup_max_deposit_limit + 1};
+  cashup_Shop shop = {.bag_sizes = usual_bags, .deposit_limit = cashup_max_deposit_limit + 1};
   cashup_PlanOrProblem made = cashup_plan(&shop);
   EXPECT(made.kind == cashup_PlanOrProblem_failed && made.failed.kind == cashup_Problem_bad_deposit_limit);
 }
@@ -288,7 +299,7 @@ static void test_memory(void) {
   for (size_t i = 0; i < TILLS; i++) {
     tills[i] = (cashup_Till){.counted = random_cash(200), .recent_days = {&day, 1}};
   }
-  cashup_Shop shop = {.tills = {tills, TILLS}, .bag_sizes = bag_sizes};
+  cashup_Shop shop = {.tills = {tills, TILLS}, .bag_sizes = usual_bags};
 
   // The caller survives running out.
   cashup_Heap small = {.limit = 64 * 1024};
@@ -304,6 +315,7 @@ static void test_memory(void) {
 }
 
 int main(int argc, char **argv) {
+  test_other_bag_sizes();
   test_no_tills();
   test_refusals();
   test_new_till();
