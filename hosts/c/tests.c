@@ -156,35 +156,80 @@ static void expect_good_plan(const cashup_Shop *shop) {
   cashup_drop_Plan(&made.ok);
 }
 
-static void test_random_shop(size_t till_count, int64_t most_counted, int64_t most_used, bool has_floors) {
-  cashup_Till *tills = zeroed(till_count, sizeof *tills);
-  cashup_Cash *days = zeroed(till_count * DAYS, sizeof *days);
-  for (size_t i = 0; i < till_count * DAYS; i++) days[i] = random_cash(most_used);
-  for (size_t i = 0; i < till_count; i++) {
-    tills[i] = (cashup_Till){.counted = random_cash(most_counted), .recent_days = {&days[i * DAYS], DAYS}};
-    if (has_floors) tills[i].floor = random_cash(most_used);
+// What kind of random shop to make.
+typedef struct {
+  size_t till_count;
+  int64_t most_counted, most_used;
+  bool has_floors;
+} Recipe;
+
+// Returns a shop with no waits, deliveries or deposit limit.
+static cashup_Shop random_shop(Recipe recipe) {
+  size_t count = recipe.till_count;
+  cashup_Till *tills = zeroed(count, sizeof *tills);
+  cashup_Cash *days = zeroed(count * DAYS, sizeof *days);
+  for (size_t i = 0; i < count * DAYS; i++) days[i] = random_cash(recipe.most_used);
+  for (size_t i = 0; i < count; i++) {
+    tills[i].counted = random_cash(recipe.most_counted);
+    tills[i].recent_days = (cashup_CashSlice){&days[i * DAYS], DAYS};
+    if (recipe.has_floors) tills[i].floor = random_cash(recipe.most_used);
   }
 
-  cashup_Shop shop = {.tills = {tills, till_count}, .safe = random_cash(most_counted), .bag_sizes = usual_bags};
-  expect_good_plan(&shop);
+  cashup_Cash safe = random_cash(recipe.most_counted);
+  return (cashup_Shop){.tills = {tills, count}, .safe = safe, .bag_sizes = usual_bags};
+}
 
-  // The same shop with waits, and a delivery for each till. Some are due after the longest wait.
-  cashup_Delivery *deliveries = zeroed(till_count, sizeof *deliveries);
-  for (size_t i = 0; i < till_count; i++) {
-    deliveries[i] = (cashup_Delivery){.cash = random_cash(most_counted), .due_day = 1 + i % 9};
+// Adds a delivery for each till. Some are due after the longest wait.
+static void add_waits_and_deliveries(cashup_Shop *shop, Recipe recipe) {
+  cashup_Delivery *deliveries = zeroed(recipe.till_count, sizeof *deliveries);
+  for (size_t i = 0; i < recipe.till_count; i++) {
+    deliveries[i] = (cashup_Delivery){.cash = random_cash(recipe.most_counted), .due_day = 1 + i % 9};
   }
-  shop.waits = random_cash(cashup_max_wait).pieces;
-  shop.deliveries = (cashup_DeliverySlice){deliveries, till_count};
-  expect_good_plan(&shop);
+  shop->waits = random_cash(cashup_max_wait).pieces;
+  shop->deliveries = (cashup_DeliverySlice){deliveries, recipe.till_count};
+}
 
-  // And with a deposit limit, which in the largest shops is the largest that's allowed.
-  int64_t limit = 1 + random_cash(most_counted * 100000).pieces.data[0];
+static void free_random_shop(cashup_Shop *shop) {
+  free((void *)shop->deliveries.data);
+
+  // All of the tills' days are in one block, which starts with the first till's.
+  if (shop->tills.size > 0) free((void *)shop->tills.data[0].recent_days.data);
+  free((void *)shop->tills.data);
+}
+
+static void test_plain_shop(Recipe recipe) {
+  cashup_Shop shop = random_shop(recipe);
+  expect_good_plan(&shop);
+  free_random_shop(&shop);
+}
+
+static void test_shop_with_deliveries(Recipe recipe) {
+  cashup_Shop shop = random_shop(recipe);
+  add_waits_and_deliveries(&shop, recipe);
+  expect_good_plan(&shop);
+  free_random_shop(&shop);
+}
+
+static void test_shop_with_deposit_limit(Recipe recipe) {
+  cashup_Shop shop = random_shop(recipe);
+  add_waits_and_deliveries(&shop, recipe);
+
+  // In the largest shops, this is the largest limit that's allowed.
+  int64_t limit = 1 + random_cash(recipe.most_counted * 100000).pieces.data[0];
   shop.deposit_limit = limit < cashup_max_deposit_limit ? limit : cashup_max_deposit_limit;
   expect_good_plan(&shop);
+  free_random_shop(&shop);
+}
 
-  free(deliveries);
-  free(days);
-  free(tills);
+// Runs a test on many small shops and a few large ones, with and without floors.
+static void on_random_shops(void (*test)(Recipe), size_t most_tills) {
+  for (int has_floors = 0; has_floors <= 1; has_floors++) {
+    for (int i = 0; i < 2000; i++) test((Recipe){1 + i % 30, 200, 1 + i % 170, has_floors});
+
+    // The largest counts, first with plenty of everything and then with a shortage.
+    test((Recipe){most_tills, cashup_max_count, cashup_max_count / 3, has_floors});
+    test((Recipe){most_tills, cashup_max_count, cashup_max_count, has_floors});
+  }
 }
 
 // With the usual bags, this shop's order, deposit and what's held back would all be wrong.
@@ -324,13 +369,9 @@ int main(int argc, char **argv) {
   test_unknown_cases();
   test_memory();
 
-  size_t till_count = argc > 1 ? strtoul(argv[1], NULL, 10) : 50000;
-  for (int has_floors = 0; has_floors <= 1; has_floors++) {
-    for (int i = 0; i < 2000; i++) test_random_shop(1 + i % 30, 200, 1 + i % 170, has_floors);
-
-    // The largest counts, first with plenty of everything and then with a shortage.
-    test_random_shop(till_count, cashup_max_count, cashup_max_count / 3, has_floors);
-    test_random_shop(till_count, cashup_max_count, cashup_max_count, has_floors);
-  }
+  size_t most_tills = argc > 1 ? strtoul(argv[1], NULL, 10) : 50000;
+  on_random_shops(test_plain_shop, most_tills);
+  on_random_shops(test_shop_with_deliveries, most_tills);
+  on_random_shops(test_shop_with_deposit_limit, most_tills);
   return EXIT_SUCCESS;
 }
