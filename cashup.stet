@@ -5,6 +5,7 @@ part rules, comparisons, nights, proofs/plan, proofs/comparisons, proofs/nights
 
 must not panic
 
+import arrays
 import ./carrier
 import ./cash { Cash, Denomination, denomination_count, max_count, max_deliveries, max_tills }
 import ./division { Division }
@@ -49,20 +50,23 @@ pub data Plan {
 export fn plan(shop: Shop) -> Plan fails Problem {
   require shop.tills.size <= max_tills, shop.deliveries.size <= max_deliveries
 
+  // The promises to callers come first. README.md puts them in words.
   claim terminates
   claim succeeds == shop.is_valid()
   claim if fails problem { shop.has_first(problem) }
   claim if succeeds { result.floats.size == shop.tills.size }
-  claim if succeeds { result.is_made_from(divide_all(shop)) }
-  claim if succeeds {
-    result.held_back
-      == carrier.hold_back(surplus_of(divide_all(shop)), shop.bag_sizes, shop.deposit_limit)
-  }
-
   claim if succeeds { moves.are_listed_by_trip(result.moves) }
   claim if succeeds { is_insured(shop, result) }
   claim if succeeds {
     every d: Denomination { keeps_the_rules(shop, result, d) }
+  }
+
+  // These last two aren't promises to callers. They say which helpers the plan comes from, so that
+  // comparisons.stet can show that two plans agree by showing that those helpers' answers do.
+  claim if succeeds { result.is_made_from(divide_all(shop)) }
+  claim if succeeds {
+    result.held_back
+      == carrier.hold_back(surplus_of(divide_all(shop)), shop.bag_sizes, shop.deposit_limit)
   }
 
   shop.validate()
@@ -76,7 +80,7 @@ export fn plan(shop: Shop) -> Plan fails Problem {
   held_back = carrier.hold_back(surplus, shop.bag_sizes, shop.deposit_limit)
 
   all_moves = gather_moves(divisions, held_back)
-  spec unsorted = all_moves
+  spec unsorted = all_moves  // Sorting takes the list, and the proof below still needs it.
   made = Plan {
     floats: gather_floats(divisions, shop.tills.size),
     safe: Cash.filled_by(d => divisions[Int(d)].safe_stock).plus(held_back),
@@ -84,7 +88,7 @@ export fn plan(shop: Shop) -> Plan fails Problem {
     order: Cash.filled_by(d => outlooks[Int(d)].order),
     moves: moves.in_working_order(all_moves),
     gap: Cash.filled_by(d => outlooks[Int(d)].gap),
-    first_gap_day: Cash.filled_by(d => outlooks[Int(d)].first_gap_day).pieces,
+    first_gap_day: arrays.filled_by(i => outlooks[i].first_gap_day),
     held_back,
   }
 
