@@ -31,6 +31,47 @@ spec fn keeps_the_rules(shop: Shop, plan: Plan, d: Denomination) -> Bool {
     and holds_back_only_what_cannot_go(shop, plan, d)
 }
 
+// ---- Terms that are used throughout ----
+
+// The largest coin is the R5. This doesn't use the table's `is_coin`, as the code does, so that a
+// slip there can't change the rules too.
+spec fn is_a_coin(d: Denomination) -> Bool { d.cents <= 500 }
+
+spec fn smallest_deposit(shop: Shop, d: Denomination) -> Int {
+  if is_a_coin(d) { shop.bag_sizes.count(d) } else { 1 }
+}
+
+// All that was counted tonight.
+spec fn in_shop(shop: Shop, d: Denomination) -> Int {
+  shop.safe.count(d) + shop.tills.sum(till => till.counted.count(d))
+}
+
+spec fn sum_of_minimums(plan: Plan, d: Denomination) -> Int {
+  plan.floats.sum(float => float.minimum.count(d))
+}
+
+spec fn wait_for(shop: Shop, d: Denomination) -> Int {
+  if shop.waits[Int(d)] == 0 { 1 } else { shop.waits[Int(d)] }
+}
+
+spec fn due_within_the_wait(shop: Shop, d: Denomination) -> Int {
+  shop.due_before(d, wait_for(shop, d) + 1)
+}
+
+// All that stays in the shop tonight, including what's held back.
+spec fn kept(plan: Plan, d: Denomination) -> Int {
+  plan.floats.sum(float => float.cash.count(d)) + plan.safe.count(d)
+}
+
+// What we'd deposit with no limit.
+spec fn Plan.surplus(self, d: Denomination) -> Int { @deposit.count(d) + @held_back.count(d) }
+
+spec fn has_short_till(plan: Plan, d: Denomination) -> Bool {
+  any float in plan.floats { float.cash.count(d) < float.minimum.count(d) }
+}
+
+// ---- The rules ----
+
 // The minimum that the plan reports, and that the other rules use, is the larger of the floor and
 // the busiest recent day's use.
 spec fn has_minimums(shop: Shop, plan: Plan, d: Denomination) -> Bool {
@@ -45,22 +86,15 @@ spec fn has_minimums(shop: Shop, plan: Plan, d: Denomination) -> Bool {
 
 // Rule 1.
 spec fn accounts_for_all(shop: Shop, plan: Plan, d: Denomination) -> Bool {
-  counted = shop.tills.sum(till => till.counted.count(d)) + shop.safe.count(d)
-  placed =
-    plan.floats.sum(float => float.cash.count(d)) + plan.safe.count(d) + plan.deposit.count(d)
-  placed == counted
+  kept(plan, d) + plan.deposit.count(d) == in_shop(shop, d)
     and plan.safe.count(d) >= 0
     and plan.deposit.count(d) >= 0
     and every float in plan.floats { float.cash.count(d) >= 0 }
 }
 
-// Rule 2. The largest coin is the R5.
+// Rule 2.
 spec fn deposits_full_bags(shop: Shop, plan: Plan, d: Denomination) -> Bool {
-  d.cents > 500 or plan.deposit.count(d) % shop.bag_sizes.count(d) == 0
-}
-
-spec fn has_short_till(plan: Plan, d: Denomination) -> Bool {
-  any float in plan.floats { float.cash.count(d) < float.minimum.count(d) }
+  not is_a_coin(d) or plan.deposit.count(d) % shop.bag_sizes.count(d) == 0
 }
 
 // Rule 3.
@@ -133,41 +167,17 @@ spec fn moves_are_few(shop: Shop, plan: Plan, d: Denomination) -> Bool {
     and (list.size == 0 or list.size < changing)
 }
 
-spec fn wait_for(shop: Shop, d: Denomination) -> Int {
-  if shop.waits[Int(d)] == 0 { 1 } else { shop.waits[Int(d)] }
-}
-
-spec fn due_within_the_wait(shop: Shop, d: Denomination) -> Int {
-  shop.due_before(d, wait_for(shop, d) + 1)
-}
-
-// All that stays in the shop tonight, including what's held back.
-spec fn kept(plan: Plan, d: Denomination) -> Int {
-  plan.floats.sum(float => float.cash.count(d)) + plan.safe.count(d)
-}
-
-// What we'd deposit with no limit.
-spec fn Plan.surplus(self, d: Denomination) -> Int { @deposit.count(d) + @held_back.count(d) }
-
 // Rule 7. With the deliveries and the order, the shop has the minimums for each day of the wait,
 // and for the day after.
 spec fn orders_enough(shop: Shop, plan: Plan, d: Denomination) -> Bool {
   order = plan.order.count(d)
   expected = kept(plan, d) + due_within_the_wait(shop, d)
-  wanted = (wait_for(shop, d) + 1) * plan.floats.sum(float => float.minimum.count(d))
+  wanted = (wait_for(shop, d) + 1) * sum_of_minimums(plan, d)
   order >= 0
     and order % shop.bag_sizes.count(d) == 0
     and expected + order >= wanted
     and (order == 0 or plan.surplus(d) == 0)
     and (order == 0 or expected + order - shop.bag_sizes.count(d) < wanted)
-}
-
-spec fn in_shop(shop: Shop, d: Denomination) -> Int {
-  shop.safe.count(d) + shop.tills.sum(till => till.counted.count(d))
-}
-
-spec fn sum_of_minimums(plan: Plan, d: Denomination) -> Int {
-  plan.floats.sum(float => float.minimum.count(d))
 }
 
 // Rule 8. In a shortage, a till is less than one piece below its exact share.
@@ -183,11 +193,6 @@ spec fn floats_are_in_bounds(shop: Shop, plan: Plan, d: Denomination) -> Bool {
       pieces <= minimum and (pieces + 1) * needed > minimum * total
     }
   }
-}
-
-// The largest coin is the R5.
-spec fn smallest_deposit(shop: Shop, d: Denomination) -> Int {
-  if d.cents > 500 { 1 } else { shop.bag_sizes.count(d) }
 }
 
 // Rule 9. Above its reserve and what's held back, the safe has too little to bank: no note, and
@@ -206,7 +211,7 @@ spec fn banks_the_surplus(shop: Shop, plan: Plan, d: Denomination) -> Bool {
 // times two more than the wait.
 spec fn keeps_no_idle_cash(shop: Shop, plan: Plan, d: Denomination) -> Bool {
   most = (wait_for(shop, d) + 2) * sum_of_minimums(plan, d)
-  d.cents <= 500 or in_shop(shop, d) - plan.deposit.count(d) <= most + plan.held_back.count(d)
+  is_a_coin(d) or in_shop(shop, d) - plan.deposit.count(d) <= most + plan.held_back.count(d)
 }
 
 // What a long shortage could do. However little change the tills gave, none opens below its floor

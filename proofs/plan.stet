@@ -61,7 +61,7 @@ proof fn amount_rules_hold(shop: Shop, plan: Plan, d: Denomination, divided: Div
   claim banks_the_surplus(shop, plan, d)
   claim keeps_no_idle_cash(shop, plan, d)
 
-  prove plan.floats.sum(float => float.minimum.count(d)) == divided.minimums.sum()
+  prove sum_of_minimums(plan, d) == divided.minimums.sum()
 }
 
 spec fn Plan.has_outlook(self, ahead: Outlook, d: Denomination) -> Bool {
@@ -105,6 +105,12 @@ proof fn warning_rule_holds(shop: Shop, plan: Plan, d: Denomination) {
   // No delivery serves tomorrow, so its lack is just what the floats and the safe lack.
   prove shop.due_before(d, 1) == 0
   prove has_short_till(plan, d) == (kept(plan, d) < sum_of_minimums(plan, d))
+
+  // A shop that has a surplus keeps the minimums for each day of the wait, so it lacks nothing.
+  prove every day: Int { shop.due_before(d, day) >= 0 }
+  prove if plan.surplus(d) != 0 {
+    every day in 1..=wait_for(shop, d) { lack_on(shop, plan, d, day) <= 0 }
+  }
 }
 
 proof fn float_rules_hold(shop: Shop, plan: Plan, d: Denomination, divided: Division) {
