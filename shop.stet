@@ -179,27 +179,24 @@ pub spec fn Delivery.has_first(self, problem: Problem, delivery: Int) -> Bool {
 // The shop has this problem, and no earlier one. The tills come first, then the safe, the bag
 // sizes, the waits, the deliveries and the deposit limit.
 pub spec fn Shop.has_first(self, problem: Problem) -> Bool {
-  are_tills_valid = every till in @tills { till.is_valid() }
-  is_cash_valid = are_tills_valid and is_within(@safe, 0) and is_within(@bag_sizes, 1)
-  match problem {
-    :bad_till_count(_) | :bad_floor(_) | :no_recent_days(_) | :bad_use(_) => any i, till in @tills {
+  if any till in @tills { not till.is_valid() } {
+    any i, till in @tills {
       till.has_first(problem, i) and every earlier in 0..i { @tills[earlier].is_valid() }
     }
-    :bad_safe_count(d) => are_tills_valid and is_first_outside(@safe, 0, d)
-    :bad_bag_size(d) =>
-      are_tills_valid and is_within(@safe, 0) and is_first_outside(@bag_sizes, 1, d)
-    :bad_wait(named) => is_cash_valid
+  } else if not is_within(@safe, 0) {
+    problem is :bad_safe_count(named) and is_first_outside(@safe, 0, named)
+  } else if not is_within(@bag_sizes, 1) {
+    problem is :bad_bag_size(named) and is_first_outside(@bag_sizes, 1, named)
+  } else if any d: Denomination { not @has_valid_wait(d) } {
+    problem is :bad_wait(named)
       and not @has_valid_wait(named)
       and every d: Denomination { d.cents >= named.cents or @has_valid_wait(d) }
-    :bad_delivery_count(_) | :bad_due_day(_) => is_cash_valid
-      and (every d: Denomination { @has_valid_wait(d) })
-      and any i, delivery in @deliveries {
-        delivery.has_first(problem, i) and every earlier in 0..i { @deliveries[earlier].is_valid() }
-      }
-    :bad_deposit_limit => is_cash_valid
-      and (every d: Denomination { @has_valid_wait(d) })
-      and (every delivery in @deliveries { delivery.is_valid() })
-      and not 0 <= @deposit_limit <= max_deposit_limit
+  } else if any delivery in @deliveries { not delivery.is_valid() } {
+    any i, delivery in @deliveries {
+      delivery.has_first(problem, i) and every earlier in 0..i { @deliveries[earlier].is_valid() }
+    }
+  } else {
+    problem is :bad_deposit_limit and not 0 <= @deposit_limit <= max_deposit_limit
   }
 }
 
