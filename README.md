@@ -1,20 +1,41 @@
 # cashup
 
-A library for a C back-office program. It divides a South African grocer's counted notes and coins
-into a float (starting cash) for each till, the safe and a bank deposit. It also says which cash to
-move where, what change to order, and whether the shop could run out before that comes. It keeps
-nothing between calls, so the cash book is yours.
+This is a library for the C back-office program of a South African grocer. At closing time, you pass
+it the notes and coins that were counted in each till and in the safe, and the change that each till
+has been giving. It returns a plan for the night, which says:
 
-## Build it, and run the demo
+- how much cash each till starts with tomorrow, what stays in the safe and what goes to the bank
+- which cash to move where
+- what change to order, and whether the shop could run out before that comes
 
-    stet release cashup.stet --lib c -o out
-    cc -O2 -iquote out hosts/c/cash_office.c out/cashup_rt.c out/libcashup.a -pthread -o out/cash_office
-    out/cash_office
+The library keeps nothing between calls, so the cash book is yours.
 
-That prints [an evening's closing sheet](hosts/c/cash_office.expected) for a shop with three tills,
-a deposit limit, a three-day wait for coins, a delivery on its way and a gap.
+## The words that this page uses
 
-## Call it
+A **piece** is one note or coin. Cash is counted in pieces of each denomination, from 10c to R200,
+and each denomination has its own minimums, wait, reserve and gap. Days are counted in closings, and
+day 1 is tomorrow.
+
+- A **float** is the cash that a till starts the day with.
+- A till's **recent days** are the pieces that it gave as change on each of the last few days.
+- A till's **floor** is the fewest pieces that you want it to start with, however quiet those days
+  were. It's zero if you don't set it.
+- A till's **minimum** is the larger of its floor and its busiest recent day. "The minimums" and
+  "the floors" are their sums over the tills.
+- There's a **shortage** when the shop has too few pieces to give every till its minimum.
+- The **order** is the change to ask the bank for tonight. The **wait** is the latest day on which
+  it can be due, and a **delivery** is an earlier order that's still on its way.
+- The **reserve** is the change that the safe holds on to for the days of the wait. It's the
+  minimums times the wait.
+- The **surplus** is every note and every full bag of coins that the safe would have above its
+  reserve. It goes to the bank as the **deposit**. If you set a **deposit limit** on what that may
+  be worth, any of the surplus that can't go is **held back** in the safe.
+- The **gap** is the most change that the shop may lack before tonight's order comes.
+
+## Make a night's plan
+
+Fill in a `cashup_Shop`, pass it to `cashup_plan`, and drop the plan when you've read it. This
+program does that for a shop with one till. Save it as first_plan.c in this folder.
 
 ```c
 #include <stdio.h>
@@ -26,7 +47,7 @@ int main(void) {
   cashup_Till till = {
     .counted.pieces.data = {[cashup_Denomination_r5] = 4, [cashup_Denomination_r200] = 12},
     .recent_days = {&change_given, 1},
-    // Its minimum is at least 40 R5 coins, however few it gave. A floor that isn't set is zero.
+    // Its minimum is at least 40 R5 coins, however few it gave.
     .floor.pieces.data[cashup_Denomination_r5] = 40,
   };
   // 40 R5 coins from an earlier order will be in the safe at the closing count on day 2.
@@ -34,6 +55,7 @@ int main(void) {
   cashup_Shop shop = {
     .tills = {&till, 1},
     .safe.pieces.data[cashup_Denomination_r5] = 40,
+    // The pieces in each of the bank's bags of coins and bundles of notes.
     .bag_sizes.pieces.data = {100, 100, 100, 100, 50, 20, 100, 100, 100, 100, 100},
     // Tonight's order of R5 coins will be due by day 3. A wait that isn't set is 1.
     .waits.data[cashup_Denomination_r5] = 3,
@@ -50,38 +72,76 @@ int main(void) {
     return 1;
   }
 
-  // This prints "3 moves, and order 80 R5 coins".
-  long long order = made.ok.order.pieces.data[cashup_Denomination_r5];
-  printf("%zu moves, and order %lld R5 coins\n", made.ok.moves.size, order);
+  long long in_float = made.ok.floats.data[0].cash.pieces.data[cashup_Denomination_r5];
+  printf("After %zu moves, the till has %lld R5 coins.\n", made.ok.moves.size, in_float);
 
-  // This prints "may lack 36 R5 coins, from day 2".
+  long long deposit = made.ok.deposit.pieces.data[cashup_Denomination_r200];
+  long long held = made.ok.held_back.pieces.data[cashup_Denomination_r200];
+  printf("Deposit %lld R200 notes, and hold back %lld.\n", deposit, held);
+
+  long long order = made.ok.order.pieces.data[cashup_Denomination_r5];
+  printf("Order %lld R5 coins.\n", order);
+
   long long gap = made.ok.gap.pieces.data[cashup_Denomination_r5];
   long long day = made.ok.first_gap_day.data[cashup_Denomination_r5];
-  if (gap > 0) printf("may lack %lld R5 coins, from day %lld\n", gap, day);
+  if (gap > 0) printf("The shop may lack %lld R5 coins, from day %lld.\n", gap, day);
 
-  // This prints "held back 2 R200 notes".
-  long long held = made.ok.held_back.pieces.data[cashup_Denomination_r200];
-  if (held > 0) printf("held back %lld R200 notes\n", held);
   cashup_drop_Plan(&made.ok);
 }
 ```
 
-out/cashup.h describes each field. `cashup_value_in_cents` totals a Cash for the cash book, and
-`cashup_label` names a denomination.
+These commands build the library, and then build and run the program.
+
+```sh
+stet release cashup.stet --lib c -o out
+cc -O2 -iquote out first_plan.c out/cashup_rt.c out/libcashup.a -pthread -o out/first_plan
+out/first_plan
+```
+
+The program prints:
+
+```text
+After 3 moves, the till has 40 R5 coins.
+Deposit 10 R200 notes, and hold back 2.
+Order 80 R5 coins.
+The shop may lack 36 R5 coins, from day 2.
+```
+
+If you fill in a `cashup_Till` or a `cashup_Shop` a field at a time, zero it first, so that it has
+no floor, waits, deliveries or deposit limit but those that you set.
+
+The header, out/cashup.h, describes each field. It also has `cashup_value_in_cents`, which totals a
+Cash for the cash book, and `cashup_label`, which names a denomination.
+
+For a fuller demo, build hosts/c/cash_office.c in place of first_plan.c. It prints
+[an evening's closing sheet](hosts/c/cash_office.expected), with every move, for a shop with three
+tills, a deposit limit, a three-day wait for coins, a delivery on its way and a gap.
+
+## When a shop is refused
+
+`cashup_plan` returns a `cashup_Problem` in place of a plan if any of these is true:
+
+- A count, a floor or a recent day's change isn't from 0 to a billion pieces. That includes the
+  counts in a delivery.
+- A till has no recent days, and its floor is all zeros.
+- A bag size or a delivery's due day isn't from 1 to a billion.
+- A wait isn't from 0 to 7.
+- The deposit limit isn't from 0 to a billion cents.
+
+It names only the first problem, and says where that is. `cashup_describe` turns it into a line to
+show the clerk.
+
+Running out of memory ends the process, unless you make the call inside `cashup_TRY` (see
+out/cashup_rt.h). So does passing over a billion tills or deliveries, or a denomination or a problem
+that isn't one of the header's.
+
+## When a till is new, or has run out of change
+
+For a new till, pass a floor and no recent days.
 
 A till can't give change that it doesn't have, so a shortage makes its days look quiet, and too
 little is then ordered. A floor stops its minimum from falling with them. Where a till ran out, it's
 also best to pass the change that it should have given, if you know that.
-
-For a new till, pass a floor and no days. For a closed one, see "When a till closes". If you fill in
-a `cashup_Till` or a `cashup_Shop` a field at a time, zero it first, so that it has no floor, waits,
-deliveries or deposit limit but those that you set.
-
-A shop is refused if a count, a floor or a day's use is negative, a bag size or a due day is below
-1, any of those is over a billion, a wait isn't from 0 to 7, the deposit limit isn't from 0 to a
-billion, or a till has no recent days and a floor of all zeros. Running out of memory ends the
-process, unless you make the call inside `cashup_TRY` (see out/cashup_rt.h). So does passing over a
-billion tills or deliveries, or a denomination or a problem that isn't one of the header's.
 
 ## When a till closes
 
@@ -95,8 +155,7 @@ nothing, but don't let it push out a day on which the till traded.
 
 ## When change takes days to come
 
-Days are counted in closings, and day 1 is tomorrow. Change that's due on day 2 is in the safe at
-that day's closing count, so it first serves day 3.
+Change that's due on day 2 is in the safe at that day's closing count, so it first serves day 3.
 
 **Give each denomination a wait,** from 1 to 7. That's the latest day on which tonight's order can
 be due. One that's zero or isn't set is 1.
@@ -126,6 +185,10 @@ after the wait, doesn't count toward the order, so tonight's order makes up for 
 Set `deposit_limit` to the most that the deposit may be worth, in cents. **For a night with no
 collection, pass a limit of 1 cent,** since zero means no limit.
 
+**The deposit limit is for one plan, and not for a night.** If you pack the deposit, count again and
+plan again, the new deposit can be worth the whole limit too. So pass what's left of the limit, or
+1 cent if nothing is.
+
 What can't go ends up in the safe. The plan's `held_back` has how many pieces of each denomination
 that is, so that the clerk can book another collection. They're already in the plan's `safe`, so
 don't add the two together. Count them with the safe on the next night, and they're planned like any
@@ -135,16 +198,14 @@ other cash.
 
 Each denomination is decided by itself, except that they share the deposit limit.
 
-- **Minimum.** A till's minimum is the larger of its floor and the most that it gave as change on
-  any one of its recent days.
 - **Floats.** A till is topped up to its minimum, or skimmed to twice that. In between it's left
   alone, unless another till needs the pieces and the safe has run out.
-- **Shortage.** If the shop can't meet every minimum, the tills get all that there is. Each gets its
-  share in proportion to the minimums, rounded down. That leaves over less than a piece for each
-  till. To save moves, those aren't spread evenly, so one till may get them all.
-- **Deposit.** The safe keeps a reserve of up to the tills' minimums times the wait. Above that,
-  notes go to the bank loose and coins in full bags. Coins that don't fill a bag stay in the safe.
-- **Deposit limit.** Going from R200 down to 10c, as much of that deposit goes as can still go
+- **Shortage.** The tills get all that there is. Each gets its share in proportion to the minimums,
+  rounded down. That leaves over less than a piece for each till. To save moves, those aren't spread
+  evenly, so one till may get them all.
+- **Deposit.** What the floats don't take goes first to the safe's reserve. Above that, notes go to
+  the bank loose and coins in full bags. Coins that don't fill a bag stay in the safe.
+- **Deposit limit.** Going from R200 down to 10c, as much of the surplus goes as can still go
   within the limit, with coins in full bags. The rest is held back. A deposit that's worth exactly
   the limit is within it. If none of a denomination can go, the smaller ones still may. The largest
   go first even where another mix would come closer, so with a limit of R60, an R50 goes and not
@@ -172,16 +233,16 @@ Each denomination is decided by itself, except that they share the deposit limit
   and takes its share in a shortage, and the gap may be more than the shop will lack.
 - Nothing limits what the safe holds. If the deposit limit is below a usual night's takings, what's
   held back grows from night to night, and small notes and coins wait longest.
-- The bank charges the order to the shop's account, so no cash is held back to pay for it.
+- The bank charges the order to the shop's account, so no cash is set aside to pay for it.
 - Notes are ordered by the bundle and banked loose, so most of a bundle may go back the next night.
   If you can get a note loose, pass a bag size of 1 for it.
 - Keep 1c, 2c and 5c coins out of the counts. They're no longer minted, and aren't in the plan.
 
 ## What's proved
 
-These hold for every plan that `cashup_plan` returns. They're claimed of what you pass and get back,
-mostly in rules.stet, float_rules.stet, comparisons.stet and nights.stet. "The minimums" and "the
-floors" are their sums over the tills, for one denomination.
+Stet's compiler proves that these hold for every plan that `cashup_plan` returns, and not just for
+the shops that a test tries. They're stated in terms of what you pass and get back, mostly in
+rules.stet, float_rules.stet, comparisons.stet and nights.stet.
 
 **Amounts**
 - Every counted note and coin ends up in exactly one till, the safe or the deposit.
@@ -226,6 +287,8 @@ floors" are their sums over the tills, for one denomination.
   whichever days. That's so long as each plan is carried out, each order is carried and comes on
   time, no day is busier than the minimums, the wait stays the same, no till is added or left out,
   and no till is passed with a floor or a day above its minimum of the night before.
+- Any night can be the first. So the night on which a till is added, a floor is raised or a wait is
+  changed is a new first night, and the same holds from there.
 
 **Which tills change**
 - While any of a denomination is left for the safe or the deposit, each till is topped up to just
@@ -242,9 +305,9 @@ floors" are their sums over the tills, for one denomination.
   whose count of it changes.
 - All the moves from one place to another are listed together. The way back is a separate trip.
 
-It's also proved that:
-- A shop is refused for just the reasons under "Call it". The `cashup_Problem` gives its first
-  problem, in NOTES.md's order, and where that is.
+**Refusals and arithmetic**
+- A shop is refused for just the reasons under "When a shop is refused". The `cashup_Problem` gives
+  its first problem, in NOTES.md's order, and where that is.
 - The limits are as stated there: 7 for a wait, and a billion for the other numbers, the tills and
   the deliveries.
 - Planning ends, no sum overflows and no index is out of range.
@@ -252,9 +315,6 @@ It's also proved that:
 
 ## Where the proofs stop
 
-- The deposit limit is for one plan, and not for a night. If you pack the deposit, count again and
-  plan again, the new deposit can be worth the whole limit too. So pass what's left of the limit, or
-  1 cent if nothing is.
 - "As few tills as it can" is for one denomination at a time. The number of moves, of trips and of
   drawers that are opened isn't always the least possible.
 - The limits of a billion tills and a billion deliveries are checked on every call.
@@ -264,18 +324,22 @@ It's also proved that:
 
 ## What's only tested
 
-- That a place with some to give is paired with one that lacks just that many, if one is free. That
-  saves a move.
-- The order of the trips, and of the denominations in each.
-- The line that `cashup_describe` makes of a refusal, including its numbers, and the labels.
-- That a floor, a wait or a deposit limit that isn't set is zero, and that there are no deliveries
-  unless they're set.
-- That during the first night's wait, a till only opens short on or after the first day of that
-  night's gap. Generated shops carry their orders for 20 nights, with each on time and no day busier
-  than the minimums.
-- That following "When a till closes" is enough for no till to open short after the first night's
-  wait. Generated shops follow it for 40 nights, with tills that close for a day, for weeks or for
-  good. test/wording.sh checks that this page and cashup.h give the rule that they follow.
-- The C interface and the demo, by test/hosts.sh. Its largest shop has 50,000 tills and as many
-  deliveries, and takes well under a second. It also tests that a dropped plan leaks nothing, and
-  that `cashup_TRY` survives running out of memory.
+Tests check each of these, but no proof covers them.
+
+- A place with some to give is paired with one that lacks just that many, if one is free. That saves
+  a move.
+- The trips, and the denominations in each, are listed in the order that NOTES.md gives.
+- `cashup_describe` gives the right line for a refusal, including its numbers, and `cashup_label`
+  gives the right names.
+- A floor, a wait or a deposit limit that isn't set is zero, and there are no deliveries unless
+  they're set.
+- During the first night's wait, a till only opens short on or after the first day of that night's
+  gap. Generated shops carry their orders for 20 nights, with each on time and no day busier than
+  the minimums.
+- Following "When a till closes" is enough for no till to open short after the first night's wait.
+  Generated shops follow it for 40 nights, with tills that close for a day, for weeks or for good.
+  test/wording.sh checks that this page and cashup.h give the rule that they follow.
+- The C interface works, and the demo and this page's example print what's shown. test/hosts.sh
+  checks those. Its largest shop has 50,000 tills and as many deliveries, and takes well under a
+  second. It also tests that a dropped plan leaks nothing, and that `cashup_TRY` survives running
+  out of memory.
