@@ -37,9 +37,7 @@ pub proof fn none_opens_short_after_the_wait(shops: [Shop], plans: [Plan], d: De
 
   claim every night, made in plans { night < wait_for(shops[0], d) or not has_short_till(made, d) }
 
-  prove every night in 0..shops.size { keeps_and_orders_enough(shops[night], plans[night], d) } by {
-    every_plan_keeps_and_orders_enough(shops[night], plans[night], d)
-  }
+  prove every night in 0..shops.size { keeps_and_orders_enough(shops[night], plans[night], d) }
 
   // From then on, the cover reaches back to day 1, so the shop can meet every minimum.
   prove every night, made in plans {

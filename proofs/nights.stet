@@ -60,11 +60,6 @@ proof fn cover_carries_over(
   prove next.due_before(d, day) >= 0
 }
 
-proof fn every_plan_keeps_and_orders_enough(shop: Shop, made: Plan, d: Denomination) {
-  require is_accepted(shop), plan(shop) returns _, plan(shop) == made
-  claim keeps_and_orders_enough(shop, made, d)
-}
-
 proof fn cover_fills_the_tills(shop: Shop, made: Plan, d: Denomination) {
   require keeps_and_orders_enough(shop, made, d)
   claim lack_on(shop, made, d, 1) > 0 or not has_short_till(made, d)
