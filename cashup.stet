@@ -5,7 +5,6 @@ part rules, comparisons, nights, proofs/plan, proofs/comparisons, proofs/nights
 
 must not panic
 
-import arrays
 import ./carrier
 import ./cash { Cash, Denomination, denomination_count, max_count, max_deliveries, max_tills }
 import ./division { Division }
@@ -88,7 +87,7 @@ export fn plan(shop: Shop) -> Plan fails Problem {
     order: Cash.filled_by(d => outlooks[Int(d)].order),
     moves: moves.in_working_order(all_moves),
     gap: Cash.filled_by(d => outlooks[Int(d)].gap),
-    first_gap_day: arrays.filled_by(i => outlooks[i].first_gap_day),
+    first_gap_day: gather_first_gap_days(outlooks),
     held_back,
   }
 
@@ -130,6 +129,16 @@ fn gather_floats(divisions: [Division], till_count: Size) -> List<Float> {
     cash: Cash.filled_by(d => divisions[Int(d)].floats[till]),
     minimum: Cash.filled_by(d => divisions[Int(d)].minimums[till]),
   })
+}
+
+fn gather_first_gap_days(outlooks: [Outlook]) -> [Int; denomination_count] {
+  proved require outlooks.size == denomination_count
+
+  claim every i, ahead in outlooks { result[i] == ahead.first_gap_day }
+
+  var first_gap_days = [0; denomination_count]
+  for i, ahead in outlooks { first_gap_days[i] = ahead.first_gap_day }
+  first_gap_days
 }
 
 fn gather_moves(divisions: [Division], held_back: Cash) -> List<Move> {
